@@ -27,8 +27,8 @@ pub fn Face.struck_at(self, from: Point, direction: Point) -> F64? {
   if distance > 0.0 and polygon.contains(@outline, at) { distance } else { none }
 }
 
-// `center` and `radius` give a ball that holds the whole solid.
-pub data Solid { faces: List<Face>, center: Point, radius: F64 }
+// The whole solid fits in the ball of `radius` round `center`, and in the box from `low` to `high`.
+pub data Solid { faces: List<Face>, center: Point, radius: F64, low: Point, high: Point }
 
 // The solid between two ends, whose corners are joined in order.
 pub fn Solid.between(start: [Point], end: [Point]) -> Solid {
@@ -40,16 +40,29 @@ pub fn Solid.between(start: [Point], end: [Point]) -> Solid {
     sides.push([start[i], start[next], end[next], end[i]])
   }
 
+  var low = center, high = center
+  for corner in corners {
+    low = low.min(corner)
+    high = high.max(corner)
+  }
+
   Solid {
     faces: sides.map(side => Face(side, middle(side) - center)),
     center,
     radius: corners.map(corner => (corner - center).length()).max() else 0.0,
+    low,
+    high,
   }
 }
 
 // Whether a line passes within `margin` of the solid's ball. `direction` is a unit vector.
 pub fn Solid.is_near_line(self, through: Point, direction: Point, margin: F64) -> Bool {
   (@center - through).cross(direction).length() <= @radius + margin
+}
+
+// How far a spot on the ground plan is from the solid's box.
+pub fn Solid.distance_on_plan(self, from: Spot) -> F64 {
+  (from - from.max(@low.xy()).min(@high.xy())).length()
 }
 
 pub fn at_height(shape: [Spot], height: F64) -> List<Point> {
