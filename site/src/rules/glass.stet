@@ -36,7 +36,10 @@ pub table Figure | title: Str     | tint: Tint {
 }
 
 // Every figure fits in a circle of this radius. The circle's center is called the figure's heart.
-pub const figure_radius = 0.58
+const figure_radius = 0.58
+
+// A convex polygon that just holds that circle.
+pub const figure_bounds: Polygon = polygon.regular(spot(0.0, 0.0), figure_radius * 1.02, 16)
 
 // The figures are drawn on a grid where that circle's radius is a little over 20.
 const grid_unit = figure_radius / 21.0

@@ -1,0 +1,16 @@
+test "the ivy is bare from November to April" {
+  day = each(0, 60, 119, 304, 364)
+  expect Figure.all.all(figure => vine_on(figure).leaves_on(day).is_empty())
+}
+
+test "in high summer it hides the fish and the hare, and touches no other figure" {
+  day = each(160, 200, 262)
+  expect Figure.all.filter(figure => hides(figure, day)) == [:fish, :hare]
+  expect Figure.all.filter(figure => not is_clear_of(figure, day)) == [:fish, :hare]
+}
+
+test "leaves come out a few at a time, and fall the same way" {
+  counts = [125, 135, 160, 285, 300].map(day => vine_on(:hare).leaves_on(day).size)
+  expect 0 < counts[0] < counts[1] < counts[2]
+  expect counts[2] > counts[3] > counts[4] > 0
+}
