@@ -1,0 +1,80 @@
+import ./space { point, spot }
+
+fn at(day: Int, hour: Int, minute: Int) -> Time { Time { day, minute: hour * 60 + minute } }
+
+fn hit_of(figure: Figure, time: Time) -> Hit {
+  :lands(hit) = fate(figure, time) else panic("the figure isn't lit")
+  hit
+}
+
+// The bird is 4 m up the south wall, and the noon sun is 61.44° high in June and 14.56° in
+// December.
+test "at noon the bird is on the floor in June, and on the north wall in December" {
+  expect (hit_of(:bird, at(171, 12, 0)).at - point(10.0, -5.0 + 2.177, 0.0)).length() < 0.01
+  expect (hit_of(:bird, at(354, 12, 0)).at - point(10.0, 5.0, 4.0 - 2.597)).length() < 0.01
+}
+
+test "the light moves east as the sun moves west" {
+  expect hit_of(:bird, at(83, 11, 0)).at.x < 10.0 < hit_of(:bird, at(83, 13, 0)).at.x
+}
+
+test "night, the wall, a pillar and the ivy each stop a figure" {
+  expect fate(:bird, at(83, 23, 0)) == :sun_is_down
+  expect fate(:star, at(83, 9, 0)) == :window_in_shade
+  expect hit_of(:bird, at(83, 10, 0)).part == :pillar(3)
+  expect fate(:hare, at(200, 12, 0)) == :behind_ivy
+}
+
+test "the moon, in the north wall, gets the sun only in the light half of the year" {
+  expect fate(:moon, at(174, 5, 0)) is :lands(_)
+  for hour in 0..24 { expect fate(:moon, at(32, hour, 0)) is not :lands(_) }
+}
+
+test "all the light that comes in lands somewhere, and only once" (time: Time) {
+  for opening in windows.openings {
+    beam = beam_through(opening.plane, time) else continue
+    shapes = beam.landings(opening.outline).flat_map(landing => landing.shapes)
+    expect shapes.sum(shape => polygon.area(shape)).is_near(polygon.area(opening.outline), 1e-3)
+  }
+}
+
+// The color that the pools paint at a point, as the picture would show it.
+fn painted_at(lit: [Pool], target: Point) -> Tint? {
+  for pool in lit {
+    if pool.plane.height_of(target).abs() > 1e-6 { continue }
+    top = pool.patches.last_where(patch => patch.shapes.any(shape => {
+      polygon.contains(shape.map(corner => pool.plane.spot_of(corner)), pool.plane.spot_of(target))
+    })) else continue
+
+    return if top.tint == :lead { none } else { top.tint }
+  }
+
+  none
+}
+
+test "the pools agree with rays that are followed one at a time" (time: Time) {
+  set_time_limit(120s)
+  for opening in windows.openings {
+    lit = pools_from(opening, time)
+    beam = beam_through(opening.plane, time) else {
+      expect lit.is_empty()
+      continue
+    }
+
+    leaves = leaves_over(opening, time)
+    for i in 0..60 {
+      // These odd numbers keep the rays off the seams between panes, where either color is right.
+      from = spot(0.2713 * F64(i % 6) - 0.7019, 0.3571 * F64(i / 6) - 1.5123)
+      if not polygon.contains(opening.outline, from) { continue }
+      start = opening.plane.point_at(from)
+      hit = chapel.first_hit(start, beam.travel) else panic("the room is closed")
+      expected = if ivy.is_under(leaves, from) { none } else { opening.tint_at(from) }
+      expect painted_at(lit, hit.at) == expected
+
+      // Whatever the ray would have reached next is in shadow.
+      if chapel.first_hit(hit.at + beam.travel * 1e-3, beam.travel) is some(behind) {
+        expect painted_at(lit, behind.at) is none
+      }
+    }
+  }
+}
