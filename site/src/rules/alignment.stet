@@ -1,0 +1,61 @@
+// When a figure's light marks a stone, and the riddles that are made of those times.
+import ./calendar { Feast, Time }
+import ./glass { Figure }
+import ./ivy
+import ./light { Beam, Landing }
+import ./stones { Stone }
+import ./sun
+import ./windows
+
+// A riddle never needs a sun that's so low, or so slanting, that the figure is dim or smeared.
+const least_altitude = 5.0
+const least_slant = 0.25
+
+// The stone that a figure's heart is resting on.
+pub fn stone_under(figure: Figure, time: Time) -> Stone? {
+  :lands(hit) = light.fate(figure, time) else return none
+  stones.struck_by(hit)
+}
+
+// Whether the figure's heart is on the stone, and no leaf or other stonework takes any of its light
+// on the way.
+pub fn is_unobstructed(figure: Figure, stone: Stone, time: Time) -> Bool {
+  if stone_under(figure, time) != stone { return false }
+  beam = light.beam_through(windows.plane_of(figure), time) else return false
+  ivy.is_clear_of(figure, time.day)
+    and not beam.landings(glass.figure_bounds).any(landing => intercepts(landing, beam, stone))
+}
+
+// A figure may drape over the steps that its stone is in, or spill past a pillar's sides. What
+// counts against it is something else that catches its light first.
+fn intercepts(landing: Landing, beam: Beam, stone: Stone) -> Bool {
+  landing.part != stone.part and landing.shapes.any(shape => {
+    shape.any(ray => beam.depth(ray, landing.plane) < beam.depth(ray, stone.plane()) - 1e-6)
+  })
+}
+
+// Only this file can make a riddle, so there's none anywhere that hasn't been checked.
+pub type Riddle { pub readonly figure: Figure, pub readonly stone: Stone, pub readonly time: Time }
+  claim is_unobstructed(@figure, @stone, @time)
+
+// The riddle for a figure and a stone on a feast, if the sun lines them up that day.
+fn riddle_for(figure: Figure, stone: Stone, feast: Feast) -> Riddle? {
+  window = windows.plane_of(figure)
+  time = Time { day: feast.day, minute: sun.minute_nearest(window.origin - stone.center) }
+  beam = try light.beam_through(window, time)
+  if sun.altitude(time) < least_altitude or beam.slant() < least_slant { return none }
+  if -beam.travel.dot(stone.facing) < least_slant { return none }
+  if is_unobstructed(figure, stone, time) { Riddle { figure, stone, time } } else { none }
+}
+
+// Every riddle that the chapel can pose.
+pub fn survey() -> List<Riddle> {
+  var found = List<Riddle>()
+  for figure in Figure.all {
+    for stone in Stone.all {
+      found += Feast.all.filter_map(feast => riddle_for(figure, stone, feast))
+    }
+  }
+
+  found
+}
