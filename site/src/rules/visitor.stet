@@ -1,0 +1,67 @@
+// Where the visitor can stand, and what she can see from there.
+import math { pi, tau }
+import ./chapel
+import ./solid { Solid }
+import ./space { Point, Spot, heading, point, spot }
+import ./stones { Stone }
+
+const eye_height = 1.85
+const body_radius = 0.4
+const steepest_look = 1.25
+
+// To witness a stone, she has to be this near it, and looking within 35 degrees of it.
+pub const witness_range = 4.5
+const witness_cone = 35.0.to_radians().cos()
+
+// `yaw` is counted from the east toward the north, and `pitch` up from level.
+pub data Visitor { at: Spot, yaw: F64, pitch: F64 }
+
+pub const at_the_door = Visitor { at: spot(1.0, 0.9), yaw: -0.27, pitch: 0.07 }
+
+const obstacles: List<Solid> = chapel.blocks
+  .filter(block => block.part != :steps and block.solid.low.z < eye_height)
+  .map(block => block.solid)
+
+pub fn can_stand(at: Spot) -> Bool {
+  body_radius <= at.x <= chapel.length - body_radius
+    and at.y.abs() <= chapel.half_width - body_radius
+    and obstacles.all(obstacle => obstacle.distance_on_plan(at) >= body_radius)
+}
+
+pub fn Visitor.eye(self) -> Point { point(@at.x, @at.y, chapel.ground_height(@at) + eye_height) }
+
+pub fn Visitor.gaze(self) -> Point {
+  level = heading(@yaw) * @pitch.cos()
+  point(level.x, level.y, @pitch.sin())
+}
+
+// Takes a short step, or slides along whatever is in the way.
+pub fn Visitor.step(edit self, by: Spot) {
+  claim identical(@at, old @at) or can_stand(@at)
+
+  for to in [@at + by, @at + spot(by.x, 0.0), @at + spot(0.0, by.y)] {
+    if can_stand(to) {
+      @at = to
+      return
+    }
+  }
+}
+
+pub fn Visitor.turn(edit self, left: F64, up: F64) {
+  @yaw = (@yaw + left).floor_mod(tau)
+  @pitch = (@pitch + up).clamp(-steepest_look, steepest_look)
+}
+
+// Turns a share of the way to a point, by the shorter way round.
+pub fn Visitor.turn_toward(edit self, target: Point, share: F64) {
+  line = target - @eye()
+  left = (line.y.atan2(line.x) - @yaw + pi).floor_mod(tau) - pi
+  @turn(left * share, (line.z.atan2(line.xy().length()) - @pitch) * share)
+}
+
+pub fn Visitor.is_watching(self, stone: Stone) -> Bool {
+  line = stone.center - @eye()
+  line.length() <= witness_range
+    and line.normalize_or_zero().dot(@gaze()) >= witness_cone
+    and chapel.is_in_sight(@eye(), stone.center)
+}
