@@ -34,26 +34,33 @@ fn intercepts(landing: Landing, beam: Beam, stone: Stone) -> Bool {
   })
 }
 
+pub data Alignment { figure: Figure, stone: Stone, time: Time }
+
 // Only this file can make a riddle, so there's none anywhere that hasn't been checked.
 pub type Riddle { pub readonly figure: Figure, pub readonly stone: Stone, pub readonly time: Time }
   claim is_unobstructed(@figure, @stone, @time)
 
-// The riddle for a figure and a stone on a feast, if the sun lines them up that day.
-fn riddle_for(figure: Figure, stone: Stone, feast: Feast) -> Riddle? {
-  window = windows.plane_of(figure)
-  time = Time { day: feast.day, minute: sun.minute_nearest(window.origin - stone.center) }
-  beam = try light.beam_through(window, time)
-  if sun.altitude(time) < least_altitude or beam.slant() < least_slant { return none }
-  if -beam.travel.dot(stone.facing) < least_slant { return none }
+pub fn Riddle.checked(alignment: Alignment) -> Riddle? {
+  Alignment { figure, stone, time } = alignment
   if is_unobstructed(figure, stone, time) { Riddle { figure, stone, time } } else { none }
 }
 
-// Every riddle that the chapel can pose.
-pub fn survey() -> List<Riddle> {
-  var found = List<Riddle>()
+// The time on a feast when a figure's heart crosses a stone, if it does.
+fn alignment_on(feast: Feast, figure: Figure, stone: Stone) -> Alignment? {
+  window = windows.plane_of(figure)
+  time = Time { day: feast.day, minute: sun.minute_nearest(window.origin - stone.center) }
+  beam = try light.beam_through(window, time)
+  if sun.altitude(time) < least_altitude { return none }
+  if min(beam.slant(), -beam.travel.dot(stone.facing)) < least_slant { return none }
+  if stone_under(figure, time) == stone { Alignment { figure, stone, time } } else { none }
+}
+
+// Every alignment that falls on a feast. Some are partly obstructed, and won't make riddles.
+pub fn survey() -> List<Alignment> {
+  var found = List<Alignment>()
   for figure in Figure.all {
     for stone in Stone.all {
-      found += Feast.all.filter_map(feast => riddle_for(figure, stone, feast))
+      found += Feast.all.filter_map(feast => alignment_on(feast, figure, stone))
     }
   }
 

@@ -4,6 +4,12 @@ import ./space { spot }
 
 const lady_day_afternoon = Time { day: 83, minute: 14 * 60 + 55 }
 
+fn riddle_for(figure: Figure, stone: Stone, feast: Feast) -> Riddle? {
+  Riddle.checked(try alignment_on(feast, figure, stone))
+}
+
+fn all_riddles() -> List<Riddle> { survey().filter_map(found => Riddle.checked(found)) }
+
 test "the bird lands on the second step on the afternoon of Lady Day" {
   expect riddle_for(:bird, :second_step, :lady_day)?.time == lady_day_afternoon
   expect riddle_for(:bird, :second_step, :midsummer) is none
@@ -16,7 +22,7 @@ test "the same sun makes a riddle in April, but not behind September's ivy" {
 }
 
 test "every figure and every stone is in some riddle" {
-  riddles = survey()
+  riddles = all_riddles()
   expect Figure.all.filter(figure => not riddles.any(riddle => riddle.figure == figure)) == []
   expect Stone.all.filter(stone => not riddles.any(riddle => riddle.stone == stone)) == []
 }
@@ -24,7 +30,7 @@ test "every figure and every stone is in some riddle" {
 test "in every riddle, single rays from all over the figure get through" {
   set_time_limit(120s)
   grid = List.filled_by(400, i => spot(F64(i % 20) - 9.5, F64(i / 20) - 9.5) * 0.06)
-  for riddle in survey() {
+  for riddle in all_riddles() {
     outline = riddle.figure.outline()
     leaves = ivy.vine_on(riddle.figure).leaves_on(riddle.time.day)
     for ray in outline + grid.filter(at => polygon.contains(outline, at)) {

@@ -94,7 +94,8 @@ fn column(part: Part, center: Spot, profile: [(F64, F64)]) -> List<Block> {
 }
 
 const pillar_base: List<(F64, F64)> = [(0.0, 0.62), (0.3, 0.62), (0.5, pillar_radius)]
-const pillar_top = [(4.4, pillar_radius), (4.8, 0.64), (pillar_height, 0.64)]
+const stump = pillar_base + [(1.25, pillar_radius)]
+const whole_pillar = pillar_base + [(4.4, pillar_radius), (4.8, 0.64), (pillar_height, 0.64)]
 const voussoirs = 7
 
 // Three arches cross the nave. The southeast pillar has fallen, and taken most of its arch with it.
@@ -105,11 +106,11 @@ fn arcade() -> List<Block> {
     side = if number % 2 == 0 { 1.0 } else { -1.0 }
     center = spot(x, 2.4 * side)
     if number == 5 {
-      built += column(:pillar(number), center, pillar_base + [(1.25, pillar_radius)])
+      built += column(:pillar(number), center, stump)
       continue
     }
 
-    built += column(:pillar(number), center, pillar_base + pillar_top)
+    built += column(:pillar(number), center, whole_pillar)
     built.push(overhead(polygon.rectangle(2.72 * side, pillar_height, half_width * side, 5.4), x))
     for i in 0..(if number == 4 { 5 } else { voussoirs }) { built.push(voussoir(x, side, i)) }
   }

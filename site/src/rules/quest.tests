@@ -1,0 +1,40 @@
+import ./route
+import ./visitor { at_the_door }
+
+fn watching(stone: Stone) -> Visitor {
+  var walker = at_the_door, walk = route.to_stone(at_the_door.at, stone)
+  while walk.advance(edit walker, 0.1) {}
+  walker
+}
+
+test "any chain can be followed to its end, one stone at a time" (seed: Int) {
+  set_time_limit(120s)
+  var quest = Quest(seed, 0)
+  expect quest.riddles[0].stone.part == :steps
+  for i, figure in Figure.all {
+    riddle = quest.current() else panic("the chain ended early")
+    expect riddle.figure == figure
+    expect quest.witness(riddle.time, watchers[Int(riddle.stone)]) == riddle.stone
+    expect Stone.all.count(stone => quest.is_open(stone)) == i + 1
+    expect quest == Quest(seed, i + 1)
+  }
+
+  expect quest.current() is none
+}
+
+const watchers: List<Visitor> = Stone.all.map(watching)
+
+test "a later riddle can't be answered early, nor the first from the door" {
+  var quest = Quest(1, 0)
+  for later in copy quest.riddles[1..] {
+    expect quest.witness(later.time, watching(later.stone)) is none
+  }
+
+  first_time = quest.riddles[0].time
+  expect quest.witness(first_time, at_the_door) is none
+}
+
+test "different seeds give different chains" {
+  chains = List.filled_by(20, seed => Quest(seed, 0).riddles.map(riddle => riddle.stone))
+  expect Set.of(chains).size > 15
+}
