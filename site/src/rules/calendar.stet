@@ -69,8 +69,12 @@ pub fn wrap_minute(count: Int) -> Minute { count.floor_mod(minutes_in_day) }
 
 pub fn feast_on(day: Day) -> Feast? { Feast.all.first_where(feast => feast.day == day) }
 
+pub fn month_of(day: Day) -> Month {
+  Month.all.last_where(month => month.first_day <= day) else panic("January starts at 0")
+}
+
 pub fn date_text(day: Day) -> Text {
-  month = Month.all.last_where(month => month.first_day <= day) else panic("January starts at 0")
+  month = month_of(day)
   "{day - month.first_day + 1} {month.title}"
 }
 
