@@ -16,7 +16,7 @@ pub fn Face.new(corners: [Point], facing: Point) -> Face {
 }
 
 pub fn Face.on(plane: Plane, outline: [Spot]) -> Face {
-  Face { plane, outline, corners: outline.map(corner => plane.point_at(corner)) }
+  Face { plane, outline, corners: plane.place(outline) }
 }
 
 // How far a ray goes before it strikes the front of the face.

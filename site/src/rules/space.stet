@@ -29,6 +29,8 @@ pub fn Plane.new(origin: Point, facing: Point) -> Plane {
 
 pub fn Plane.point_at(self, at: Spot) -> Point { @origin + @across * at.x + @up * at.y }
 
+pub fn Plane.place(self, shape: [Spot]) -> List<Point> { shape.map(corner => @point_at(corner)) }
+
 pub fn Plane.spot_of(self, at: Point) -> Spot {
   offset = at - @origin
   spot(offset.dot(@across), offset.dot(@up))
