@@ -9,12 +9,18 @@ import ./visit
 const most_pixels = 2_600_000.0
 
 pub view Nave() {
-  <canvas role="img" aria-label="Inside the chapel" on.mount={await keep_painted(element)}></canvas>
+  <canvas
+    class="chapel"
+    role="img"
+    aria-label="Inside the chapel"
+    on.mount={await keep_painted(element)}
+  ></canvas>
 }
 
 // Paints again whenever anything in the scene has changed.
 fn keep_painted(canvas: HTMLCanvasElement) {
-  var painter = Painter(canvas.get_context("2d") else return)
+  pen = canvas.get_context("2d") else return
+  var painter = Painter(pen, visit.time)
   var painted: Scene? = none
   loop {
     _ = await Window.next_frame()

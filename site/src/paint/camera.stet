@@ -1,5 +1,5 @@
 // Perspective: from points in the chapel to pixels, and back.
-import ../rules/space { Point, Spot, heading, point, spot }
+import ../rules/space { Plane, Point, Spot, heading, point, spot }
 import ../rules/visitor { Visitor }
 
 // Whatever is nearer to the eye than this is cut away.
@@ -12,7 +12,7 @@ pub fn Camera.new(visitor: Visitor, size: Spot) -> Camera {
   (right, ahead) = (point(level.y, -level.x, 0.0), visitor.gaze())
 
   // Going by the area shows about as much of the room on a tall screen as on a wide one.
-  focal_length = 0.66 * (size.x * size.y).sqrt()
+  focal_length = 0.62 * (size.x * size.y).sqrt()
   Camera { eye: visitor.eye(), right, up: right.cross(ahead), ahead, size, focal_length }
 }
 
@@ -35,6 +35,8 @@ pub fn Camera.pixel(self, at: Point) -> Spot? {
 pub fn Camera.pixels_a_meter(self, at: Point) -> F64 {
   @focal_length / max((at - @eye).length(), 0.5)
 }
+
+pub fn Camera.sees_front_of(self, plane: Plane) -> Bool { plane.height_of(@eye) > 0.0 }
 
 // A shape's outline on the screen, which is empty if none of it is in view.
 pub fn Camera.outline(self, shape: [Point]) -> List<Spot> {

@@ -3,7 +3,7 @@ const looking_east =
 
 test "to someone who looks east, north is on the left and the floor is below" {
   pixel = looking_east.pixel(point(12.0, 1.0, 0.85)) else panic("it's ahead")
-  expect (pixel - spot(250.0 - 33.0, 250.0 + 33.0)).length() < 1e-6
+  expect (pixel - spot(250.0 - 31.0, 250.0 + 31.0)).length() < 1e-6
   expect looking_east.pixel(point(1.0, 0.0, 1.0)) is none
 }
 

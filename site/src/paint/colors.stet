@@ -18,8 +18,8 @@ pub fn css(color: Color, opacity: F64 = 1.0) -> Text {
 fn channel(level: F64) -> Int { (level * 255.0).to_int_clamped(0, 255) }
 
 pub table of_tint(tint: Tint) -> Color {
-  :red    => hex(0xff2a22)
-  :blue   => hex(0x38a0ff)
+  :red    => hex(0xff1410)
+  :blue   => hex(0x1c98ff)
   :green  => hex(0x4df05a)
   :gold   => hex(0xffd93a)
   :violet => hex(0xc964ff)
@@ -27,12 +27,12 @@ pub table of_tint(tint: Tint) -> Color {
   :silver => hex(0xe2f0ff)
   :night  => hex(0x0c1645)
   :wine   => hex(0x3c0a1c)
-  :moss   => hex(0x3c8a46)
-  :honey  => hex(0xc4862c)
-  :sea    => hex(0x2370b4)
-  :rose   => hex(0xb43c62)
+  :moss   => hex(0x268c3c)
+  :honey  => hex(0xc87c14)
+  :sea    => hex(0x1266b8)
+  :rose   => hex(0xb02454)
   :lilac  => hex(0x6d52b0)
-  :straw  => hex(0xb9ad78)
+  :straw  => hex(0xb8a458)
   :air    => hex(0xd2c6a6)
   :lead   => hex(0x000000)
 }
@@ -53,10 +53,10 @@ fn sky(overhead: Int, horizon: Int, ambient: Int, sunlight: Int, daylight: F64) 
 // The sky for some heights of the sun, in degrees.
 const skies: List<(F64, Sky)> = [
   (-14.0, sky(0x0a1230, 0x1a2850, 0x2c365c, 0x000000, 0.0)),
-  (-5.0, sky(0x28356e, 0xb0607a, 0x43426c, 0x000000, 0.2)),
-  (0.0, sky(0x5668a8, 0xff9a58, 0x5c526c, 0x401400, 0.55)),
-  (4.0, sky(0x7b9bd0, 0xffc98a, 0x6a5f70, 0xffd2a4, 0.85)),
-  (16.0, sky(0x7fb2ea, 0xe6eff2, 0x6e6c7a, 0xfffaf0, 1.0)),
+  (-5.0, sky(0x28356e, 0xb0607a, 0x3c3d66, 0x000000, 0.2)),
+  (0.0, sky(0x5668a8, 0xff9a58, 0x494464, 0x401400, 0.55)),
+  (4.0, sky(0x7b9bd0, 0xffc98a, 0x4d4a66, 0xffd2a4, 0.85)),
+  (16.0, sky(0x7fb2ea, 0xe6eff2, 0x464f6a, 0xfffaf0, 1.0)),
 ]
 
 pub fn sky_at(time: Time) -> Sky {

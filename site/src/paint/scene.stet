@@ -2,38 +2,69 @@
 import browser
 import ../rules/calendar { Time }
 import ../rules/chapel { Block }
+import ../rules/glass { Figure }
 import ../rules/space { Point }
 import ../rules/windows
 import ./brush { Brush }
 import ./camera { Camera }
-import ./colors { Sky, css }
+import ./colors { css }
 import ./glazing
+import ./greenery
+import ./lighting { Lighting }
 import ./masonry { Facing, Masonry }
+import ./sunlight { Layers }
 
 // Everything that the picture depends on.
 pub data Scene { camera: Camera, time: Time }
 
-pub type Painter { pen: CanvasRenderingContext2D, masonry: Masonry }
+pub type Painter {
+  pen: CanvasRenderingContext2D,
+  layers: Layers,
+  masonry: Masonry,
+  lighting: Lighting,
+}
 
-pub fn Painter.new(pen: CanvasRenderingContext2D) -> Painter { Painter { pen, masonry: Masonry() } }
+pub fn Painter.new(pen: CanvasRenderingContext2D, time: Time) -> Painter {
+  Painter { pen, layers: Layers(), masonry: Masonry(), lighting: Lighting(time) }
+}
 
 pub fn Painter.paint(edit self, scene: Scene) {
-  brush = Brush { pen: @pen, camera: scene.camera }
-  sky = colors.sky_at(scene.time)
+  if @lighting.time != scene.time { @lighting = Lighting(scene.time) }
+  @layers.fit(@pen.canvas)
+  @paint_stone(Brush { pen: @pen, camera: scene.camera })
+  @paint_pools(Brush { pen: @layers.pools, camera: scene.camera })
+  @layers.shine_on(Brush { pen: @pen, camera: scene.camera }, @lighting)
+}
+
+// The chapel as it would look if all of it were in the shade.
+fn Painter.paint_stone(self, brush: Brush) {
   brush.clear()
-  for facing in @masonry.shell { draw_facing(brush, facing, sky) }
-  for opening in windows.openings { glazing.draw(brush, opening, scene.time, sky) }
-  for block in back_to_front(scene.camera.eye) {
-    for facing in @masonry.blocks[block] { draw_facing(brush, facing, sky) }
+  for facing in @masonry.shell { @draw_facing(brush, facing) }
+  for opening in windows.openings { glazing.draw(brush, opening, @lighting.time, @lighting.sky) }
+  for figure in Figure.all { greenery.draw_ivy(brush, figure, @lighting) }
+  for block in back_to_front(brush.camera.eye) {
+    for facing in @masonry.blocks[block] { @draw_facing(brush, facing) }
   }
 }
 
-fn draw_facing(brush: Brush, facing: Facing, sky: Sky) {
-  if facing.face.plane.height_of(brush.camera.eye) <= 0.0 { return }
-  if not brush.trace_one(facing.face.corners) { return }
-  brush.fill(css(facing.mortar.times(sky.ambient)))
+// The sunlight alone. Each block is blacked in first, to hide the light that's behind it.
+fn Painter.paint_pools(self, brush: Brush) {
+  brush.clear()
+  sunlight.draw_pools(brush, @lighting, none)
+  for block in back_to_front(brush.camera.eye) {
+    sunlight.mask(brush, chapel.blocks[block])
+    sunlight.draw_pools(brush, @lighting, block)
+  }
+}
+
+fn Painter.draw_facing(self, brush: Brush, facing: Facing) {
+  plane = facing.face.plane
+  if not brush.camera.sees_front_of(plane) or not brush.trace_one(facing.face.corners) { return }
+
+  brush.fill(css(facing.mortar.times(@lighting.shade_at(plane.origin, plane.normal))))
   for tile in facing.tiles {
-    if brush.trace_one(tile.corners) { brush.fill(css(tile.color.times(sky.ambient))) }
+    if not brush.trace_one(tile.corners) { continue }
+    brush.fill(css(tile.color.times(@lighting.shade_at(tile.center, plane.normal))))
   }
 }
 

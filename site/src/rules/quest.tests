@@ -1,8 +1,8 @@
 import ./route
-import ./visitor { at_the_door }
+import ./visitor { on_arrival }
 
 fn watching(stone: Stone) -> Visitor {
-  var walker = at_the_door, walk = route.to_stone(at_the_door.at, stone)
+  var walker = on_arrival, walk = route.to_stone(on_arrival.at, stone)
   while walk.advance(edit walker, 0.1) {}
   walker
 }
@@ -24,14 +24,14 @@ test "any chain can be followed to its end, one stone at a time" (seed: Int) {
 
 const watchers: List<Visitor> = Stone.all.map(watching)
 
-test "a later riddle can't be answered early, nor the first from the door" {
+test "a later riddle can't be answered early, nor the first from afar" {
   var quest = Quest(1, 0)
   for later in copy quest.riddles[1..] {
     expect quest.witness(later.time, watching(later.stone)) is none
   }
 
   first_time = quest.riddles[0].time
-  expect quest.witness(first_time, at_the_door) is none
+  expect quest.witness(first_time, on_arrival) is none
 }
 
 test "different seeds give different chains" {

@@ -23,15 +23,15 @@ test "from anywhere, a walk to a stone goes round things and ends watching it" (
   expect walker.is_watching(stone)
 }
 
-test "every stone can be watched by walking from the door" {
+test "every stone can be watched by walking from where she starts" {
   stone = each(Stone.all)
-  var walker = visitor.at_the_door
+  var walker = visitor.on_arrival
   follow(to_stone(walker.at, stone), edit walker)
   expect walker.is_watching(stone)
 }
 
 test "a walk into a pillar ends beside it" {
-  var walker = visitor.at_the_door
+  var walker = visitor.on_arrival
   follow(to_spot(walker.at, spot(8.0, 2.4)), edit walker)
   expect 1.0 < (walker.at - spot(8.0, 2.4)).length() < 1.5
 }

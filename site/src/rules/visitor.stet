@@ -16,7 +16,7 @@ const witness_cone = 35.0.to_radians().cos()
 // `yaw` is counted from the east toward the north, and `pitch` up from level.
 pub data Visitor { at: Spot, yaw: F64, pitch: F64 }
 
-pub const at_the_door = Visitor { at: spot(1.0, 0.9), yaw: -0.27, pitch: 0.07 }
+pub const on_arrival = Visitor { at: spot(7.3, 1.3), yaw: -0.6, pitch: 0.05 }
 
 const obstacles: List<Solid> = chapel.blocks
   .filter(block => block.part != :steps and block.solid.low.z < eye_height)

@@ -4,10 +4,10 @@ fn facing(stone: Stone, x: F64, y: F64) -> Visitor {
   visitor
 }
 
-expect can_stand(at_the_door.at)
+expect can_stand(on_arrival.at)
 
 test "she slides along a wall, and stops at a pillar" {
-  var visitor = Visitor { ..at_the_door, at: spot(8.0, -4.5) }
+  var visitor = Visitor { ..on_arrival, at: spot(8.0, -4.5) }
   visitor.step(spot(0.25, -0.25))
   expect visitor.at == spot(8.25, -4.5)
   for _ in 0..20 { visitor.step(spot(0.0, 0.25)) }

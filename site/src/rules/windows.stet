@@ -50,16 +50,26 @@ fn gap(plane: Plane, outline: Polygon) -> Opening {
   Opening { plane, outline, panes: [Pane { tint: :air, shape: outline }] }
 }
 
-// The hole that the falling arch tore in the roof.
+// The hole that the falling arch tore in the roof. Each plank has broken off at its own length.
 fn breach() -> Opening {
   slope = chapel.roof_slope(-half_width).plane
-  radii = [1.5, 1.1, 1.3, 0.8, 1.0, 0.7, 1.2, 1.0, 1.5, 1.3, 0.8, 1.1, 0.9, 1.2, 0.9, 1.4]
-  shape = List.filled_by(radii.size, i => heading(tau * F64(i) / F64(radii.size)) * radii[i])
+  lower = broken_ends([-0.2, -0.9, -0.6, -1.2, -1.0, -1.3, -0.5, -0.8, -0.1])
+  upper = broken_ends([0.3, 0.5, 1.1, 0.8, 1.3, 0.9, 1.2, 0.6, 0.4])
   Opening {
     plane: Plane(slope.point_at(slope.spot_of(point(12.0, -2.0, 8.1))), slope.normal),
-    outline: polygon.regular(spot(0.0, 0.0), 1.7, 8),
-    panes: [Pane { tint: :air, shape }],
+    outline: polygon.rectangle(-1.6, -1.5, 1.6, 1.5),
+    panes: [Pane { tint: :air, shape: lower + upper.reversed() }],
   }
+}
+
+fn broken_ends(lengths: [F64]) -> List<Spot> {
+  var corners = List<Spot>()
+  for i, length in lengths {
+    (left, splinter) = (0.34 * F64(i) - 1.53, if i % 3 == 0 { 0.14 } else { -0.1 })
+    corners += [spot(left, length - splinter), spot(left + 0.34, length + splinter)]
+  }
+
+  corners
 }
 
 // No figure's color is used anywhere else, so a figure can't be mistaken for its background.
@@ -86,14 +96,14 @@ fn window(figure: Figure) -> Opening {
   Opening { plane: plane_of(figure), outline, panes, figure }
 }
 
-// A lattice of diamonds, a few of which have fallen out.
+// A lattice of diamonds set in lead, a few of which have fallen out.
 fn diamonds(within: [Spot], tints: [Tint]) -> List<Pane> {
-  var luck = random.new(Int(tints[0])), panes = List<Pane>()
+  var luck = random.new(Int(tints[0])), panes: List<Pane> = [Pane { tint: :lead, shape: within }]
   corners = [spot(0.19, 0.0), spot(0.0, 0.28), spot(-0.19, 0.0), spot(0.0, -0.28)]
   for row in -8..=12 {
     for column in -4..=4 {
       center = spot(0.19 * F64(2 * column + row.floor_mod(2)), 0.28 * F64(row))
-      shape = polygon.overlap(corners.map(corner => center + corner), within) else continue
+      shape = polygon.overlap(corners.map(corner => center + corner * 0.92), within) else continue
       tint = if luck.chance(0.04) { Tint.air } else { tints[row.floor_mod(tints.size)] }
       if center.length() > 0.45 { panes.push(Pane { tint, shape }) }
     }

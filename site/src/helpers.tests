@@ -1,0 +1,28 @@
+import test_tabs { BrowserTab, TestColor, css, open_tab, wait }
+import ./paint/camera { Camera }
+import ./rules/space { Point, Spot, spot }
+import ./rules/visitor { Visitor }
+
+// Every frame has to be painted, so the tests make do with few of them.
+pub fn enter() -> BrowserTab {
+  tab = open_tab("/")
+  tab.set_frame_rate(5)
+  settle()
+  tab
+}
+
+pub fn settle() { wait(400ms) }
+
+pub fn pixel_of(tab: BrowserTab, visitor: Visitor, at: Point) -> Spot {
+  box = tab.bounding_box(css("canvas.chapel"))
+  Camera(visitor, spot(box.width, box.height)).pixel(at) else panic("that's behind her")
+}
+
+// The color that the canvas shows for a point in the chapel, if she's where the test thinks she is.
+pub fn color_seen(tab: BrowserTab, visitor: Visitor, at: Point) -> TestColor {
+  pixel = pixel_of(tab, visitor, at)
+  tab.color_at(css("canvas.chapel"), pixel.x, pixel.y)
+}
+
+pub fn is_red(color: TestColor) -> Bool { color.r > 190 and color.g < 120 and color.b < 120 }
+pub fn is_shade(color: TestColor) -> Bool { color.r < 120 and color.g < 120 and color.b < 120 }
