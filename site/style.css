@@ -2,9 +2,40 @@
 
 @palette { color: #e0b25c; gray: warm }
 
-body { margin: 0; background: #14121a }
+:root {
+  --font-sans: "Iowan Old Style", "Palatino Linotype", Palatino, Georgia, "Liberation Serif", serif;
+  --font-heading: var(--font-sans);
+  --font-size: 1rem;
+  --dusk: #14121a;
+  --vellum: #f0e4c8;
+  --brass: #e0b25c;
+  --faded: #a9a094;
+  --rule: #39313a;
+}
 
-main { display: grid; height: 100dvh }
+body { margin: 0; background: var(--dusk); color: var(--vellum) }
 
-.stage { position: relative; min-width: 0; min-height: 0; overflow: hidden }
+main { display: grid; grid-template: minmax(0, 1fr) / minmax(0, 1fr) 24.5rem; height: 100dvh }
+
+.stage { position: relative; overflow: hidden }
 .stage canvas { position: absolute; inset: 0; width: 100%; height: 100% }
+
+aside {
+  display: flex;
+  flex-direction: column;
+  gap: 1rem;
+  padding: 1rem 1.25rem;
+  overflow-y: auto;
+  border-left: 1px solid var(--rule);
+  background: var(--dusk);
+  color: var(--vellum);
+}
+aside > header { display: flex; align-items: center }
+h1 { flex: 1; margin: 0; color: var(--brass); font-size: 1.45rem; font-weight: 400 }
+
+/* On a tall screen the chapel stays in view, and the rest scrolls beneath it. */
+@media (max-width: 56rem) and (orientation: portrait) {
+  main { grid-template: 42dvh minmax(0, 1fr) / minmax(0, 1fr) }
+  aside { gap: 0.6rem; padding: 0.5rem max(1rem, 50vw - 15rem); border-left: 0 }
+  h1 { font-size: 1.15rem }
+}

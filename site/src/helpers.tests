@@ -26,3 +26,5 @@ pub fn color_seen(tab: BrowserTab, visitor: Visitor, at: Point) -> TestColor {
 
 pub fn is_red(color: TestColor) -> Bool { color.r > 190 and color.g < 120 and color.b < 120 }
 pub fn is_shade(color: TestColor) -> Bool { color.r < 120 and color.g < 120 and color.b < 120 }
+
+pub fn reading(tab: BrowserTab, dial: Str) -> Text { tab.attribute(dial, "aria-valuetext") else "" }

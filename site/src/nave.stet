@@ -1,5 +1,6 @@
 // The view into the chapel.
 import browser
+import ./hours
 import ./paint/camera { Camera }
 import ./paint/scene { Painter, Scene }
 import ./rules/space { Spot, spot }
@@ -20,12 +21,12 @@ pub view Nave() {
 // Paints again whenever anything in the scene has changed.
 fn keep_painted(canvas: HTMLCanvasElement) {
   pen = canvas.get_context("2d") else return
-  var painter = Painter(pen, visit.time)
+  var painter = Painter(pen, hours.time)
   var painted: Scene? = none
   loop {
     _ = await Window.next_frame()
     size = spot(F64(max(canvas.client_width, 1)), F64(max(canvas.client_height, 1)))
-    latest = Scene { camera: Camera(visit.walker, size), time: visit.time }
+    latest = Scene { camera: Camera(visit.walker, size), time: hours.time }
     if painted == latest { continue }
     if painted?.camera.size != size { fit(canvas, size) }
     painter.paint(latest)
