@@ -28,3 +28,10 @@ pub fn is_red(color: TestColor) -> Bool { color.r > 190 and color.g < 120 and co
 pub fn is_shade(color: TestColor) -> Bool { color.r < 120 and color.g < 120 and color.b < 120 }
 
 pub fn reading(tab: BrowserTab, dial: Str) -> Text { tab.attribute(dial, "aria-valuetext") else "" }
+
+// Where a circle on the plan is, in the chapel's own coordinates.
+pub fn on_plan(tab: BrowserTab, selector: Str) -> Spot {
+  [x, y] = ["cx", "cy"].filter_map(name => tab.attribute(css(selector), name)?.to_float())
+    else panic("that isn't a circle")
+  spot(x, -y)
+}

@@ -1,21 +1,55 @@
 // The view into the chapel.
 import browser
+import extra/gestures
 import ./hours
 import ./paint/camera { Camera }
 import ./paint/scene { Painter, Scene }
+import ./rules/chapel { Hit }
 import ./rules/space { Spot, spot }
-import ./visit
+import ./rules/stones
+import ./walking
 
 // A very dense screen is drawn at less than its full resolution, to keep walking smooth.
 const most_pixels = 2_600_000.0
 
 pub view Nave() {
+  var pointers = gestures.Pointers.new()
+
   <canvas
     class="chapel"
     role="img"
+    tabindex="0"
     aria-label="Inside the chapel"
     on.mount={await keep_painted(element)}
+    on.pointerdown={@pointers.press(event)}
+    on.pointermove={if @pointers.move(event) is some(motion) { drag(motion, event) }}
+    on.pointerup={if @pointers.lift(event) { walk_toward(event) }}
+    on.pointercancel={@pointers.cancel(event)}
   ></canvas>
+}
+
+fn camera_for(event: PointerEvent) -> Camera {
+  Camera(walking.visitor, spot(event.width, event.height))
+}
+
+// The chapel follows the pointer, as if it were being pulled along.
+fn drag(motion: gestures.Motion, event: PointerEvent) {
+  pixels_a_radian = camera_for(event).focal_length
+  walking.look(motion.dx / pixels_a_radian, motion.dy / pixels_a_radian)
+}
+
+fn hit_under(event: PointerEvent) -> Hit? {
+  lens = camera_for(event)
+  chapel.first_hit(lens.eye, lens.ray_through(spot(event.x, event.y)))
+}
+
+fn walk_toward(event: PointerEvent) {
+  hit = hit_under(event) else return
+  if stones.struck_by(hit) is some(stone) {
+    walking.go_to_stone(stone)
+  } else {
+    walking.go_to(hit.at.xy())
+  }
 }
 
 // Paints again whenever anything in the scene has changed.
@@ -26,7 +60,7 @@ fn keep_painted(canvas: HTMLCanvasElement) {
   loop {
     _ = await Window.next_frame()
     size = spot(F64(max(canvas.client_width, 1)), F64(max(canvas.client_height, 1)))
-    latest = Scene { camera: Camera(visit.walker, size), time: hours.time }
+    latest = Scene { camera: Camera(walking.visitor, size), time: hours.time }
     if painted == latest { continue }
     if painted?.camera.size != size { fit(canvas, size) }
     painter.paint(latest)

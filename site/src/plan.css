@@ -1,0 +1,22 @@
+.plan {
+  position: absolute;
+  top: 0.75rem;
+  left: 0.75rem;
+  width: min(18rem, 42%);
+  border-radius: 0.5rem;
+  background: #14121ad0;
+  user-select: none;
+}
+
+.walls { fill: none; stroke: #5d5560; stroke-width: 0.3 }
+.step { stroke: #3d3744; stroke-width: 0.08 }
+.block { fill: #48414d }
+text { fill: var(--faded); font-size: 0.8px }
+
+.sunbeam, .sight, .you { pointer-events: none }
+.sunbeam { stroke-width: 0.28 }
+.window { stroke-width: 0.4 }
+.ray { stroke-width: 0.08; opacity: 0.6 }
+
+.sight { fill: #ffffff22 }
+.you { fill: white; stroke: var(--dusk); stroke-width: 0.1 }

@@ -1,0 +1,75 @@
+// A ground plan with north at the top. One unit is a meter, and SVG's y runs south.
+import ./paint/colors
+import ./rules/chapel { half_width }
+import ./rules/glass { Figure }
+import ./rules/light
+import ./rules/windows
+import ./hours
+import ./walking
+
+pub view Plan() {
+  <svg
+    class="plan"
+    viewBox="-0.7 -5.7 19.4 11.4"
+    role="group"
+    aria-label="Plan of the chapel, with north at the top"
+  >
+    <Stonework/>
+    for figure in Figure.all { <Sunbeam figure={figure}/> }
+    <You/>
+  </svg>
+}
+
+view Stonework() {
+  <rect class="walls" x="0" y={-half_width} width={chapel.length} height={2.0 * half_width}/>
+  for i, edge in chapel.step_edges key i {
+    <line class="step" x1={edge} x2={edge} y1={-half_width} y2={half_width}/>
+  }
+  for i, block in chapel.blocks key i {
+    (low, high) = (block.solid.low, block.solid.high)
+    if block.part == :steps or low.z > chapel.ground_height(low.xy()) + 0.01 { continue }
+    <rect
+      class="block"
+      x={low.x}
+      y={-high.y}
+      width={high.x - low.x}
+      height={high.y - low.y}
+      rx="0.2"
+    />
+  }
+  <text x="0.5" y="-3.9" aria-hidden="true">"N↑"</text>
+}
+
+// A figure's window, and a line to where its light is falling.
+view Sunbeam(figure: Figure) {
+  live fate = light.fate(figure, hours.time)
+
+  window = windows.plane_of(figure)
+  (heart, half) = (window.origin, window.across * 0.85)
+  color = colors.of_tint(figure.tint) * 255.0
+
+  <g class="sunbeam {figure.name}" stroke="rgb({color.x} {color.y} {color.z})">
+    <line
+      class="window"
+      x1={heart.x - half.x}
+      y1={half.y - heart.y}
+      x2={heart.x + half.x}
+      y2={-half.y - heart.y}
+    />
+    if @fate is :lands(hit) {
+      <line class="ray" x1={heart.x} y1={-heart.y} x2={hit.at.x} y2={-hit.at.y}/>
+      <circle cx={hit.at.x} cy={-hit.at.y} r="0.12"/>
+    }
+  </g>
+}
+
+view You() {
+  (at, yaw) = (walking.visitor.at, walking.visitor.yaw)
+
+  <path
+    class="sight"
+    d="M 0 0 L 2 -1.4 A 2.44 2.44 0 0 1 2 1.4 Z"
+    transform="translate({at.x} {-at.y}) rotate({-yaw.to_degrees()})"
+  />
+  <circle class="you" cx={at.x} cy={-at.y} r="0.3"/>
+}

@@ -1,0 +1,22 @@
+import test_tabs { BrowserTab, css }
+import ./helpers { enter, on_plan }
+import ./rules/space { spot }
+
+with test_tabs
+
+fn lit(tab: BrowserTab) -> List<Figure> {
+  Figure.all.filter(figure => tab.count(css(".{figure.name} circle")) == 1)
+}
+
+test "the plan shows where each lit figure falls" {
+  tab = enter()
+  expect (on_plan(tab, ".bird circle") - spot(10.49, -0.97)).length() < 0.05
+
+  // Just after noon, the sun is on the south wall and has begun to graze the west.
+  expect lit(tab) == [:bird, :fish, :hare, :key, :star]
+
+  // In July the ivy has the fish and the hare.
+  tab.point_at("Day", 0.0, -86.0)
+  tab.pointer_down()
+  expect lit(tab) == [:bird, :key, :star]
+}

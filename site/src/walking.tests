@@ -1,0 +1,50 @@
+import test_tabs { BrowserTab, css, wait }
+import ./helpers { enter, on_plan, pixel_of, reading, settle }
+import ./rules/space { point }
+
+with test_tabs
+
+fn hold(tab: BrowserTab, key: Str, time: Duration) {
+  tab.key_down(key)
+  wait(time)
+  tab.key_up(key)
+}
+
+test "she walks the way she faces while a key is held, and stops when it's let go" {
+  tab = enter()
+  hold(tab, each("w", "up"), 600ms)
+  stopped = on_plan(tab, ".you")
+  expect ((stopped - on_arrival.at).normalize_or_zero() - heading(on_arrival.yaw)).length() < 0.01
+  settle()
+  expect on_plan(tab, ".you") == stopped
+}
+
+test "the arrow keys turn a dial that has the focus, and don't also move her" {
+  tab = enter()
+  tab.focus("Day")
+  hold(tab, "up", 600ms)
+  expect reading(tab, "Day") == "8 April, spring"
+  expect on_plan(tab, ".you") == on_arrival.at
+}
+
+test "a click on the floor walks her there" {
+  tab = enter()
+  pixel = pixel_of(tab, on_arrival, point(11.0, -1.0, 0.0))
+  tab.point_at("Inside the chapel", pixel.x, pixel.y)
+  tab.pointer_down()
+  tab.pointer_up()
+  wait(2s)
+  expect on_plan(tab, ".you") == spot(11.0, -1.0)
+}
+
+test "a drag turns her head, and isn't taken for a click" {
+  tab = enter()
+  before = tab.attribute(css(".sight"), "transform")
+  tab.point_at("Inside the chapel", 400.0, 600.0)
+  tab.pointer_down()
+  tab.point_at("Inside the chapel", 600.0, 600.0)
+  tab.pointer_up()
+  wait(1s)
+  expect tab.attribute(css(".sight"), "transform") != before
+  expect on_plan(tab, ".you") == on_arrival.at
+}
