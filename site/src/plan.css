@@ -20,3 +20,7 @@ text { fill: var(--faded); font-size: 0.8px }
 
 .sight { fill: #ffffff22 }
 .you { fill: white; stroke: var(--dusk); stroke-width: 0.1 }
+
+.stone { color: var(--brass); cursor: pointer; outline: none }
+.stone circle { fill: #27222e; stroke: #54472f; stroke-width: 0.12 }
+.stone:is(:hover, :focus-visible) circle { stroke: white; stroke-width: 0.3 }

@@ -1,10 +1,12 @@
 // A ground plan with north at the top. One unit is a meter, and SVG's y runs south.
+import ./emblems { MarkEmblem }
+import ./hours
 import ./paint/colors
 import ./rules/chapel { half_width }
 import ./rules/glass { Figure }
 import ./rules/light
+import ./rules/stones { Stone }
 import ./rules/windows
-import ./hours
 import ./walking
 
 pub view Plan() {
@@ -15,6 +17,7 @@ pub view Plan() {
     aria-label="Plan of the chapel, with north at the top"
   >
     <Stonework/>
+    for stone in Stone.all { <StoneButton stone={stone}/> }
     for figure in Figure.all { <Sunbeam figure={figure}/> }
     <You/>
   </svg>
@@ -38,6 +41,23 @@ view Stonework() {
     />
   }
   <text x="0.5" y="-3.9" aria-hidden="true">"N↑"</text>
+}
+
+view StoneButton(stone: Stone) {
+  <g
+    class="stone"
+    role="button"
+    tabindex="0"
+    aria-label="Walk to {stone.title()}"
+    data-tip="Walk to {stone.title()}"
+    transform="translate({stone.center.x} {-stone.center.y}) scale(0.44)"
+    on.click={walking.go_to_stone(stone)}
+    on.keydown.enter={walking.go_to_stone(stone)}
+    on.keydown.space.prevent={walking.go_to_stone(stone)}
+  >
+    <circle r="1.55"/>
+    <MarkEmblem mark={stone.mark}/>
+  </g>
 }
 
 // A figure's window, and a line to where its light is falling.

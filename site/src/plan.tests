@@ -1,4 +1,4 @@
-import test_tabs { BrowserTab, css }
+import test_tabs { BrowserTab, css, wait }
 import ./helpers { enter, on_plan }
 import ./rules/space { spot }
 
@@ -19,4 +19,13 @@ test "the plan shows where each lit figure falls" {
   tab.point_at("Day", 0.0, -86.0)
   tab.pointer_down()
   expect lit(tab) == [:bird, :key, :star]
+}
+
+test "a stone on the plan walks her to it, and a second order replaces the first" {
+  tab = enter()
+  tab.click("Walk to the cross on the altar")
+  wait(600ms)
+  tab.press_in("Walk to the hourglass on a pillar", "enter")
+  wait(2s)
+  expect on_plan(tab, ".you") == spot(8.0, -1.0)
 }

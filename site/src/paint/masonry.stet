@@ -5,11 +5,12 @@ import ../rules/chapel { Part }
 import ../rules/polygon { Polygon }
 import ../rules/solid { Face }
 import ../rules/space { Plane, Point, Spot, spot }
+import ../rules/stones { Stone }
 import ../rules/windows { Opening }
 import ./colors { Color, hex }
 
 pub data Tile { corners: List<Point>, center: Point, color: Color }
-pub data Facing { face: Face, mortar: Color, tiles: List<Tile> }
+pub data Facing { face: Face, mortar: Color, tiles: List<Tile>, marked: List<Stone> }
 
 // `blocks` is in the order of `chapel.blocks`.
 pub data Masonry { shell: List<Facing>, blocks: List<List<Facing>> }
@@ -48,7 +49,18 @@ fn dress(face: Face, part: Part, edit luck: Rng) -> Facing {
     tiles += surround(opening).map(shape => weathered(opening.plane, shape, color * 1.2, edit luck))
   }
 
-  Facing { face, mortar: color * 0.62 * exposure(face.plane.origin, face.plane.normal), tiles }
+  marked = Stone.all.filter(stone => is_set_in(face, stone))
+  Facing {
+    face,
+    mortar: color * 0.62 * exposure(face.plane.origin, face.plane.normal),
+    tiles,
+    marked,
+  }
+}
+
+fn is_set_in(face: Face, stone: Stone) -> Bool {
+  face.plane.height_of(stone.center).abs() < 1e-6
+    and polygon.contains(face.outline, face.plane.spot_of(stone.center))
 }
 
 // Rows are counted from the chapel's own origin, so that joints line up from face to face.

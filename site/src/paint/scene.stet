@@ -13,6 +13,7 @@ import ./greenery
 import ./lighting { Lighting }
 import ./masonry { Facing, Masonry }
 import ./sunlight { Layers }
+import ./tablets
 
 // Everything that the picture depends on.
 pub data Scene { camera: Camera, time: Time }
@@ -66,6 +67,8 @@ fn Painter.draw_facing(self, brush: Brush, facing: Facing) {
     if not brush.trace_one(tile.corners) { continue }
     brush.fill(css(tile.color.times(@lighting.shade_at(tile.center, plane.normal))))
   }
+
+  for stone in facing.marked { tablets.draw(brush, stone, @lighting) }
 }
 
 // Positions in `chapel.blocks`, ordered so that no block hides one that comes after it.
