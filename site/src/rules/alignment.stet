@@ -9,7 +9,8 @@ import ./windows
 
 // A riddle never needs a sun that's so low, or so slanting, that the figure is dim or smeared.
 const least_altitude = 5.0
-const least_slant = 0.25
+const least_slant_on_glass = 0.25
+const least_slant_on_stone = 0.35
 
 // The stone that a figure's heart is resting on.
 pub fn stone_under(figure: Figure, time: Time) -> Stone? {
@@ -51,7 +52,8 @@ fn alignment_on(feast: Feast, figure: Figure, stone: Stone) -> Alignment? {
   time = Time { day: feast.day, minute: sun.minute_nearest(window.origin - stone.center) }
   beam = try light.beam_through(window, time)
   if sun.altitude(time) < least_altitude { return none }
-  if min(beam.slant(), -beam.travel.dot(stone.facing)) < least_slant { return none }
+  if beam.slant() < least_slant_on_glass { return none }
+  if -beam.travel.dot(stone.facing) < least_slant_on_stone { return none }
   if stone_under(figure, time) == stone { Alignment { figure, stone, time } } else { none }
 }
 
