@@ -33,6 +33,9 @@ aside {
 aside > header { display: flex; align-items: center }
 h1 { flex: 1; margin: 0; color: var(--brass); font-size: 1.45rem; font-weight: 400 }
 
+dialog { border-color: #7a6238; background: #1b1822; color: var(--vellum) }
+dialog::backdrop { background: #0a080e70; backdrop-filter: none }
+
 /* On a tall screen the chapel stays in view, and the rest scrolls beneath it. */
 @media (max-width: 56rem) and (orientation: portrait) {
   main { grid-template: 42dvh minmax(0, 1fr) / minmax(0, 1fr) }

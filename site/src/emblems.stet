@@ -1,5 +1,7 @@
 // Small pictures of the things in the chapel, for use in an SVG. Each fits between -1 and 1.
+import ./paint/colors
 import ./paint/marks
+import ./rules/glass { Figure, figure_radius }
 import ./rules/space { Spot }
 import ./rules/stones { Mark }
 
@@ -12,6 +14,16 @@ pub view MarkEmblem(mark: Mark) {
       stroke-width="0.2"
       stroke-linecap="round"
       stroke-linejoin="round"
+    />
+  }
+}
+
+pub view FigureEmblem(figure: Figure) {
+  for i, pane in figure.panes() key i {
+    color = colors.of_tint(pane.tint) * 255.0
+    <polygon
+      points={points(pane.shape.map(at => at / figure_radius))}
+      fill="rgb({color.x} {color.y} {color.z})"
     />
   }
 }

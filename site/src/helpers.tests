@@ -1,11 +1,13 @@
+import math { tau }
 import test_tabs { BrowserTab, TestColor, css, open_tab, wait }
 import ./paint/camera { Camera }
 import ./rules/space { Point, Spot, spot }
 import ./rules/visitor { Visitor }
 
-// Every frame has to be painted, so the tests make do with few of them.
+// Every frame has to be painted, so the tests make do with few and small ones.
 pub fn enter() -> BrowserTab {
   tab = open_tab("/")
+  tab.resize(860, 820)
   tab.set_frame_rate(5)
   settle()
   tab
@@ -35,3 +37,19 @@ pub fn on_plan(tab: BrowserTab, selector: Str) -> Spot {
     else panic("that isn't a circle")
   spot(x, -y)
 }
+
+// Presses a dial's rim at a share of a turn from the bottom.
+fn press_rim(tab: BrowserTab, dial: Str, share: F64) {
+  tab.point_at(dial, -86.0 * (tau * share).sin(), 86.0 * (tau * share).cos())
+  tab.pointer_down()
+  tab.pointer_up()
+}
+
+pub fn set_dials(tab: BrowserTab, day: Int, hour: Int, minute: Int) {
+  press_rim(tab, "Day", F64(day) / 365.0)
+  press_rim(tab, "Hour", F64(hour * 60 + minute) / 1440.0)
+}
+
+pub fn caption(tab: BrowserTab) -> Text { tab.texts(css(".caption")).join("") }
+pub fn verse(tab: BrowserTab) -> Text { tab.texts(css(".inscription .verse p")).join(" ") }
+pub fn open_stones(tab: BrowserTab) -> Int { tab.count(css(".stone.open")) }

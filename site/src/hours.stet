@@ -8,14 +8,15 @@ pub var is_passing = false
 // A hand on either dial stops the hours from passing.
 pub fn set_day(day: Int) {
   @time.day = wrap_day(day)
-  @is_passing = false
+  pause()
 }
 
 pub fn set_minute(minute: Int) {
   @time.minute = wrap_minute(minute)
-  @is_passing = false
+  pause()
 }
 
+pub fn pause() { @is_passing = false }
 pub fn toggle_passing() { @is_passing = not @is_passing }
 
 // There's little to see at night, so it goes by faster.

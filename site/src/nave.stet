@@ -4,6 +4,8 @@ import extra/gestures
 import ./hours
 import ./paint/camera { Camera }
 import ./paint/scene { Painter, Scene }
+import ./paint/tablets { Niche, Vigil }
+import ./pilgrimage
 import ./rules/chapel { Hit }
 import ./rules/space { Spot, spot }
 import ./rules/stones
@@ -60,11 +62,25 @@ fn keep_painted(canvas: HTMLCanvasElement) {
   loop {
     _ = await Window.next_frame()
     size = spot(F64(max(canvas.client_width, 1)), F64(max(canvas.client_height, 1)))
-    latest = Scene { camera: Camera(walking.visitor, size), time: hours.time }
+    latest = current_scene(size)
     if painted == latest { continue }
     if painted?.camera.size != size { fit(canvas, size) }
     painter.paint(latest)
     painted = latest
+  }
+}
+
+fn current_scene(size: Spot) -> Scene {
+  answered = pilgrimage.chain.answered()
+  Scene {
+    camera: Camera(walking.visitor, size),
+    time: hours.time,
+    niches: answered.map(riddle => {
+      openness = if answered.last() == riddle { pilgrimage.slid } else { 1.0 }
+      Niche { stone: riddle.stone, openness }
+    }),
+    vigil: pilgrimage.chain.current()
+      .map(riddle => Vigil { stone: riddle.stone, progress: pilgrimage.vigil }),
   }
 }
 

@@ -1,12 +1,4 @@
-.plan {
-  position: absolute;
-  top: 0.75rem;
-  left: 0.75rem;
-  width: min(18rem, 42%);
-  border-radius: 0.5rem;
-  background: #14121ad0;
-  user-select: none;
-}
+.plan { flex: 1 0 10rem; width: 100%; min-height: 0; max-height: 14rem; user-select: none }
 
 .walls { fill: none; stroke: #5d5560; stroke-width: 0.3 }
 .step { stroke: #3d3744; stroke-width: 0.08 }
@@ -24,3 +16,9 @@ text { fill: var(--faded); font-size: 0.8px }
 .stone { color: var(--brass); cursor: pointer; outline: none }
 .stone circle { fill: #27222e; stroke: #54472f; stroke-width: 0.12 }
 .stone:is(:hover, :focus-visible) circle { stroke: white; stroke-width: 0.3 }
+.stone.open { color: var(--dusk) }
+.stone.open circle { fill: var(--brass) }
+
+@media (orientation: portrait) {
+  .plan { flex-basis: 14rem }
+}

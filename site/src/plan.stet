@@ -2,6 +2,7 @@
 import ./emblems { MarkEmblem }
 import ./hours
 import ./paint/colors
+import ./pilgrimage
 import ./rules/chapel { half_width }
 import ./rules/glass { Figure }
 import ./rules/light
@@ -46,6 +47,7 @@ view Stonework() {
 view StoneButton(stone: Stone) {
   <g
     class="stone"
+    class.open={pilgrimage.chain.is_open(stone)}
     role="button"
     tabindex="0"
     aria-label="Walk to {stone.title()}"

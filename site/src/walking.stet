@@ -29,6 +29,11 @@ var held = Set<Move>()
 pub fn go_to(goal: Spot) { @walk = route.to_spot(@visitor.at, goal) }
 pub fn go_to_stone(stone: Stone) { @walk = route.to_stone(@visitor.at, stone) }
 
+pub fn halt() {
+  @walk = none
+  @held = Set<Move>()
+}
+
 pub fn look(left: F64, up: F64) {
   @walk = none
   @visitor.turn(left, up)

@@ -13,10 +13,10 @@ import ./greenery
 import ./lighting { Lighting }
 import ./masonry { Facing, Masonry }
 import ./sunlight { Layers }
-import ./tablets
+import ./tablets { Niche, Vigil }
 
 // Everything that the picture depends on.
-pub data Scene { camera: Camera, time: Time }
+pub data Scene { camera: Camera, time: Time, niches: List<Niche>, vigil: Vigil? }
 
 pub type Painter {
   pen: CanvasRenderingContext2D,
@@ -32,19 +32,21 @@ pub fn Painter.new(pen: CanvasRenderingContext2D, time: Time) -> Painter {
 pub fn Painter.paint(edit self, scene: Scene) {
   if @lighting.time != scene.time { @lighting = Lighting(scene.time) }
   @layers.fit(@pen.canvas)
-  @paint_stone(Brush { pen: @pen, camera: scene.camera })
-  @paint_pools(Brush { pen: @layers.pools, camera: scene.camera })
-  @layers.shine_on(Brush { pen: @pen, camera: scene.camera }, @lighting)
+  brush = Brush { pen: @pen, camera: scene.camera }
+  @paint_stone(brush, scene.niches)
+  @paint_pools(Brush { ..brush, pen: @layers.pools })
+  @layers.shine_on(brush, @lighting)
+  if scene.vigil is some(vigil) { tablets.draw_vigil(brush, vigil) }
 }
 
 // The chapel as it would look if all of it were in the shade.
-fn Painter.paint_stone(self, brush: Brush) {
+fn Painter.paint_stone(self, brush: Brush, niches: [Niche]) {
   brush.clear()
-  for facing in @masonry.shell { @draw_facing(brush, facing) }
+  for facing in @masonry.shell { @draw_facing(brush, facing, niches) }
   for opening in windows.openings { glazing.draw(brush, opening, @lighting.time, @lighting.sky) }
   for figure in Figure.all { greenery.draw_ivy(brush, figure, @lighting) }
   for block in back_to_front(brush.camera.eye) {
-    for facing in @masonry.blocks[block] { @draw_facing(brush, facing) }
+    for facing in @masonry.blocks[block] { @draw_facing(brush, facing, niches) }
   }
 }
 
@@ -58,7 +60,7 @@ fn Painter.paint_pools(self, brush: Brush) {
   }
 }
 
-fn Painter.draw_facing(self, brush: Brush, facing: Facing) {
+fn Painter.draw_facing(self, brush: Brush, facing: Facing, niches: [Niche]) {
   plane = facing.face.plane
   if not brush.camera.sees_front_of(plane) or not brush.trace_one(facing.face.corners) { return }
 
@@ -68,7 +70,7 @@ fn Painter.draw_facing(self, brush: Brush, facing: Facing) {
     brush.fill(css(tile.color.times(@lighting.shade_at(tile.center, plane.normal))))
   }
 
-  for stone in facing.marked { tablets.draw(brush, stone, @lighting) }
+  for stone in facing.marked { tablets.draw(brush, stone, niches, @lighting) }
 }
 
 // Positions in `chapel.blocks`, ordered so that no block hides one that comes after it.

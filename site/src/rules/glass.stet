@@ -36,7 +36,7 @@ pub table Figure | title: Str     | tint: Tint {
 }
 
 // Every figure fits in a circle of this radius. The circle's center is called the figure's heart.
-const figure_radius = 0.58
+pub const figure_radius = 0.58
 
 // A convex polygon that just holds that circle.
 pub const figure_bounds: Polygon = polygon.regular(spot(0.0, 0.0), figure_radius * 1.02, 16)

@@ -1,0 +1,68 @@
+// The visitor's way through the riddles, which the browser remembers.
+import json { Json }
+import storage
+import ./hours
+import ./rules/alignment { Riddle }
+import ./rules/quest { Count, Quest }
+import ./walking
+
+// Everyone's first chain is the same, and was picked for visiting all parts of the chapel.
+const first_seed = 152
+
+data Progress { seed: Int = first_seed, solved: Count = 0 }
+Progress is Json
+
+live saved = storage.slot("progress", Progress {})
+pub live chain = Quest(@saved.value.seed, @saved.value.solved)
+
+// These run from 0 to 1: how long she has watched an alignment, and how far the newest stone has
+// slid open.
+var watched = 0.0
+pub var slid = 1.0
+
+// The riddle that she has just answered, while she reads what was behind its stone.
+pub var discovery: Riddle? = none
+
+pub live is_busy = unveil.running or @discovery is not none
+live is_witnessing = not @is_busy and @chain.is_witnessed(hours.time, walking.visitor)
+pub live vigil = if @is_witnessing { @watched } else { 0.0 }
+
+// The light has to rest for a moment, so that spinning a dial can't open a stone by luck.
+task keep_vigil {
+  run while @is_witnessing
+
+  hours.pause()
+  for tick in 0..=20 {
+    @watched = F64(tick) / 20.0
+    await sleep(70ms)
+  }
+
+  open_stone()
+}
+
+fn open_stone() {
+  before = @saved.value
+  riddle = @chain.current() else return
+  var next = copy @chain
+  if next.witness(hours.time, walking.visitor) is none { return }
+  solved = next.solved
+
+  // Another tab may have got further, or begun again.
+  @saved.change(progress => if progress == before { progress.solved = solved })
+  unveil(riddle)
+}
+
+action unveil(riddle: Riddle) {
+  restart if running
+
+  for tick in 0..=25 {
+    @slid = F64(tick) / 25.0
+    await sleep(40ms)
+  }
+
+  await sleep(500ms)
+  walking.halt()
+  @discovery = riddle
+}
+
+pub fn put_discovery_away() { @discovery = none }

@@ -1,0 +1,101 @@
+import test_tabs { BrowserTab, css, role, wait }
+import ./helpers { caption, enter, open_stones, reading, set_dials, verse }
+
+with test_tabs
+
+fn at_the_second_step() -> BrowserTab {
+  tab = enter()
+  tab.click("Walk to the spiral on the second step")
+  wait(3s)
+  tab
+}
+
+test "seeing the bird on its step opens that stone, and gives the next riddle" {
+  set_time_limit(120s)
+  tab = enter()
+  expect verse(tab)
+    == "On Lady Day, about Nones, the red bird leaves her window and alights on the spiral on the second step."
+  set_dials(tab, 83, 14, 55)
+  wait(3s)
+  expect caption(tab)
+    == "The red bird is on its mark. Go and look at the spiral on the second step."
+  expect open_stones(tab) == 0
+
+  tab.click("Walk to the spiral on the second step")
+  wait(5s)
+  expect tab.is_visible("Behind the spiral on the second step")
+  expect tab.has_text(css(".message"), "Alys, you were six")
+  tab.click("Walk on")
+  tab.reload()
+  expect tab.attribute(css(".stone.open"), "aria-label") == "Walk to the spiral on the second step"
+  expect tab.is_visible(role(:img, "1 of 7 stones opened"))
+  expect verse(tab).starts_with("On Candlemas, about Sext, the blue fish")
+}
+
+test "light that only sweeps across the stone opens nothing" {
+  set_time_limit(120s)
+  tab = at_the_second_step()
+  for _ in 0..2 {
+    set_dials(tab, 83, 14, 55)
+    wait(1s)
+    expect caption(tab) == "The red bird is on its mark. Keep watching…"
+    set_dials(tab, 83, 16, 0)
+  }
+
+  wait(3s)
+  expect open_stones(tab) == 0
+}
+
+test "passing hours stop for an alignment that she's watching" {
+  set_time_limit(120s)
+  tab = at_the_second_step()
+  set_dials(tab, 83, 14, 30)
+  tab.click("Let the hours pass")
+  wait(3s)
+  expect open_stones(tab) == 1 and reading(tab, "Hour").starts_with("14:")
+}
+
+test "the caption says what has become of the figure" {
+  tab = enter()
+
+  // The bird is at (10.5, -1.0, 0), and its mark at (15.2, -0.9, 0.4).
+  expect caption(tab) == "The red bird is on the floor, 4.7 m from its mark."
+  set_dials(tab, 174, 5, 0)
+  expect caption(tab) == "The sun isn’t on the red bird’s window."
+  set_dials(tab, 174, 1, 0)
+  expect caption(tab) == "The sun is down, and the red bird sleeps."
+  tab.store(:local, "progress", `{"seed":152,"solved":1}`)
+  set_dials(tab, 174, 12, 0)
+  expect caption(tab) == "Ivy covers the blue fish."
+}
+
+test "two tabs that witness the same alignment open one stone between them" {
+  set_time_limit(120s)
+  tabs = [at_the_second_step(), at_the_second_step()]
+  for tab in tabs { set_dials(tab, 83, 14, 55) }
+  wait(2s)
+  expect tabs.map(tab => open_stones(tab)) == [1, 1]
+}
+
+test "a save that makes no sense starts from the first riddle" {
+  tab = enter()
+  tab.store(:local, "progress", `{"seed":152,"solved":8}`)
+  tab.reload()
+  expect open_stones(tab) == 0 and verse(tab).contains("red bird")
+}
+
+test "a drag that a discovery interrupts is over afterward" {
+  set_time_limit(120s)
+  (target, x, y) = each(("Hour", 59.5, -62.1), ("Inside the chapel", 50.0, 50.0))
+  tab = at_the_second_step()
+  set_dials(tab, 83, 14, 55)
+  tab.point_at(target, x, y)
+  tab.pointer_down()
+  wait(4s)
+  tab.pointer_up()
+  tab.click("Walk on")
+  sight = tab.attribute(css(".sight"), "transform")
+  tab.point_at(target, 80.0, 10.0)
+  expect reading(tab, "Hour") == "14:55, about Nones"
+  expect tab.attribute(css(".sight"), "transform") == sight
+}

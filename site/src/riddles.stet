@@ -1,0 +1,70 @@
+// The riddle that's being asked, and what's found when it's answered.
+import widgets/dialog
+import ./emblems { FigureEmblem }
+import ./hours
+import ./pilgrimage
+import ./rules/alignment { Riddle }
+import ./rules/glass { Figure }
+import ./rules/guidance
+import ./rules/inscriptions
+import ./rules/quest { riddle_count }
+import ./walking
+
+pub view Inscription() {
+  solved = pilgrimage.chain.solved
+
+  <section class="inscription" aria-label="Inscription">
+    <div class="tally" role="img" aria-label="{solved} of {riddle_count} stones opened">
+      for i, figure in Figure.all key i {
+        <svg viewBox="-1.2 -1.2 2.4 2.4" class.found={i < solved} class.sought={i == solved}>
+          <FigureEmblem figure={figure}/>
+        </svg>
+      }
+    </div>
+    if pilgrimage.chain.current() is some(riddle) {
+      <Verse riddle={riddle}/>
+      <p class="gloss">{inscriptions.gloss(riddle)}</p>
+      if solved == 0 {
+        <p class="advice">
+          "Turn the dials until the light does as the builder says. Then click that stone, in the chapel or on the plan, to go and see."
+        </p>
+      }
+    }
+  </section>
+}
+
+view Verse(riddle: Riddle) {
+  <blockquote class="verse">
+    for line in inscriptions.verse(riddle) { <p>{line}</p> }
+  </blockquote>
+}
+
+pub view Caption() {
+  riddle = pilgrimage.chain.current() else return
+  words = guidance.whereabouts(riddle, hours.time, walking.visitor)
+
+  <p class="caption" aria-live={if hours.is_passing { "off" } else { "polite" }}>
+    if pilgrimage.is_busy { "The stone slides open." } else { {words} }
+  </p>
+}
+
+pub view Discovery() {
+  answered = pilgrimage.discovery else return
+
+  <dialog.Dialog
+    class="discovery"
+    aria-label="Behind the stone"
+    on.close={pilgrimage.put_discovery_away()}
+  >
+    <svg class="seal" viewBox="-1.2 -1.2 2.4 2.4" aria-hidden="true">
+      <FigureEmblem figure={answered.figure}/>
+    </svg>
+    <h2>"Behind {answered.stone.title()}"</h2>
+    <p class="message">{inscriptions.message(answered.figure)}</p>
+    if pilgrimage.chain.current() is some(next) {
+      <h2>"And cut beneath it"</h2>
+      <Verse riddle={next}/>
+    }
+    <button class="primary" on.click={pilgrimage.put_discovery_away()}>"Walk on"</button>
+  </dialog.Dialog>
+}
