@@ -2,6 +2,7 @@
 import browser
 import extra/gestures
 import ./hours
+import ./nudges
 import ./paint/camera { Camera }
 import ./paint/scene { Painter, Scene }
 import ./paint/tablets { Niche, Vigil }
@@ -75,6 +76,7 @@ fn current_scene(size: Spot) -> Scene {
   Scene {
     camera: Camera(walking.visitor, size),
     time: hours.time,
+    chalk: nudges.chalk,
     niches: answered.map(riddle => {
       openness = if answered.last() == riddle { pilgrimage.slid } else { 1.0 }
       Niche { stone: riddle.stone, openness }

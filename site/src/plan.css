@@ -5,7 +5,9 @@
 .block { fill: #48414d }
 text { fill: var(--faded); font-size: 0.8px }
 
-.sunbeam, .sight, .you { pointer-events: none }
+.chalk { stroke: #f4f0e6; stroke-width: 0.11; stroke-linecap: round }
+
+.chalk, .sunbeam, .sight, .you { pointer-events: none }
 .sunbeam { stroke-width: 0.28 }
 .window { stroke-width: 0.4 }
 .ray { stroke-width: 0.08; opacity: 0.6 }

@@ -1,6 +1,7 @@
 // A ground plan with north at the top. One unit is a meter, and SVG's y runs south.
 import ./emblems { MarkEmblem }
 import ./hours
+import ./nudges
 import ./paint/colors
 import ./pilgrimage
 import ./rules/chapel { half_width }
@@ -19,6 +20,10 @@ pub view Plan() {
   >
     <Stonework/>
     for stone in Stone.all { <StoneButton stone={stone}/> }
+    <path
+      class="chalk"
+      d={nudges.chalk.map(dot => "M {dot.x.to_fixed(2)} {(-dot.y).to_fixed(2)} h 0").join(" ")}
+    />
     for figure in Figure.all { <Sunbeam figure={figure}/> }
     <You/>
   </svg>

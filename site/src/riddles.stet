@@ -2,6 +2,7 @@
 import widgets/dialog
 import ./emblems { FigureEmblem }
 import ./hours
+import ./nudges { Nudges }
 import ./pilgrimage
 import ./rules/alignment { Riddle }
 import ./rules/glass { Figure }
@@ -24,11 +25,7 @@ pub view Inscription() {
     if pilgrimage.chain.current() is some(riddle) {
       <Verse riddle={riddle}/>
       <p class="gloss">{inscriptions.gloss(riddle)}</p>
-      if solved == 0 {
-        <p class="advice">
-          "Turn the dials until the light does as the builder says. Then click that stone, in the chapel or on the plan, to go and see."
-        </p>
-      }
+      <Nudges riddle={riddle}/>
     }
   </section>
 }

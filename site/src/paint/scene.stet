@@ -7,6 +7,7 @@ import ../rules/space { Point }
 import ../rules/windows
 import ./brush { Brush }
 import ./camera { Camera }
+import ./chalk
 import ./colors { css }
 import ./glazing
 import ./greenery
@@ -16,7 +17,13 @@ import ./sunlight { Layers }
 import ./tablets { Niche, Vigil }
 
 // Everything that the picture depends on.
-pub data Scene { camera: Camera, time: Time, niches: List<Niche>, vigil: Vigil? }
+pub data Scene {
+  camera: Camera,
+  time: Time,
+  niches: List<Niche>,
+  vigil: Vigil?,
+  chalk: List<Point>,
+}
 
 pub type Painter {
   pen: CanvasRenderingContext2D,
@@ -36,6 +43,7 @@ pub fn Painter.paint(edit self, scene: Scene) {
   @paint_stone(brush, scene.niches)
   @paint_pools(Brush { ..brush, pen: @layers.pools })
   @layers.shine_on(brush, @lighting)
+  chalk.draw(brush, scene.chalk)
   if scene.vigil is some(vigil) { tablets.draw_vigil(brush, vigil) }
 }
 

@@ -1,8 +1,10 @@
 // Tells the visitor how near she is to answering a riddle.
 import ./alignment { Riddle }
-import ./calendar { Time }
+import ./calendar { Day, Time, minutes_in_day }
 import ./chapel { Hit }
 import ./light
+import ./polygon
+import ./space { Point, spot }
 import ./stones { Stone }
 import ./visitor { Visitor }
 
@@ -24,4 +26,39 @@ fn place(hit: Hit, stone: Stone, visitor: Visitor) -> Text {
   } else {
     "on its mark. Go and look at {stone.title()}."
   }
+}
+
+pub table Nudge | request: Str {
+  chalk         | "Chalk its path for me"
+  day           | "Tell me the day"
+  hour          | "Tell me the hour"
+}
+
+pub table nudge_after(given: Nudge?) -> Nudge? {
+  none         => :chalk
+  some(:chalk) => :day
+  some(:day)   => :hour
+  some(:hour)  => none
+}
+
+pub fn advice(riddle: Riddle, given: Nudge?) -> Text {
+  date = calendar.date_text(riddle.time.day)
+  match given {
+    none => "Click the stone, in the chapel or on the plan, to walk to it. Then turn the dials until the light does as the builder says."
+    some(:chalk) => "The dots are the {riddle.figure.title}’s path today. Turn the day until they cross the ringed stone, and then turn the hour."
+    some(:day) => "The builder’s day is {date}."
+    some(:hour) => "The builder’s day is {date}, at {calendar.clock_text(riddle.time.minute)}."
+  }
+}
+
+// A dot for where the figure falls every five minutes of a day, and a ring of dots on the stone.
+pub fn chalk_dots(riddle: Riddle, day: Day) -> List<Point> {
+  extent = riddle.stone.extent()
+  var dots =
+    riddle.stone.plane().place(polygon.regular(spot(0.0, 0.0), 1.0, 24).map(at => at.times(extent)))
+  for minute in 0..minutes_in_day by 5 {
+    if light.fate(riddle.figure, Time { day, minute }) is :lands(hit) { dots.push(hit.at) }
+  }
+
+  dots
 }

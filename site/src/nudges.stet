@@ -1,0 +1,34 @@
+// Help with the current riddle, given a little at a time.
+import ./hours
+import ./pilgrimage
+import ./rules/alignment { Riddle }
+import ./rules/guidance { Nudge }
+import ./rules/space { Point }
+
+// A nudge is kept with its riddle, so the next riddle starts without one.
+var latest: (Riddle, Nudge)? = none
+
+pub live given: Nudge? = match @latest {
+  some((riddle, nudge)) if pilgrimage.chain.current() == riddle => nudge
+  else => none
+}
+
+live today = hours.time.day
+
+pub live chalk: List<Point> = match pilgrimage.chain.current() {
+  some(riddle) if @given is not none => guidance.chalk_dots(riddle, @today)
+  else => []
+}
+
+pub view Nudges(riddle: Riddle) {
+  live next = guidance.nudge_after(@given)
+
+  <p class="advice" role="status">{guidance.advice(riddle, @given)}</p>
+  <button
+    class="link"
+    disabled={@next is none}
+    on.click={if @next is some(nudge) { @latest = (riddle, nudge) }}
+  >
+    {@next?.request else "That’s all there is to tell"}
+  </button>
+}

@@ -1,0 +1,26 @@
+import test_tabs { css }
+import ./helpers { color_seen, enter, is_shade, settle }
+import ./rules/light
+import ./rules/calendar { Time }
+import ./rules/visitor { on_arrival }
+
+with test_tabs
+
+test "nudges give the path, the day and the hour, and end with their riddle" {
+  tab = enter()
+  :lands(later) = light.fate(:bird, Time { day: 96, minute: 13 * 60 + 15 }) else panic("it's lit")
+  expect is_shade(color_seen(tab, on_arrival, later.at))
+  tab.click("Chalk its path for me")
+  settle()
+  expect color_seen(tab, on_arrival, later.at).g > 190
+
+  tab.click("Tell me the day")
+  expect tab.texts(css(".advice")) == ["The builder’s day is 25 March."]
+  tab.click("Tell me the hour")
+  expect tab.texts(css(".advice")) == ["The builder’s day is 25 March, at 14:55."]
+
+  tab.store(:local, "progress", `{"seed":152,"solved":1}`)
+  settle()
+  expect tab.is_visible("Chalk its path for me")
+  expect is_shade(color_seen(tab, on_arrival, later.at))
+}
