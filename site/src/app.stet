@@ -1,20 +1,51 @@
+import icons { Icon }
+import widgets/dialog
 import widgets/tooltips
 import ./dials { Dials }
+import ./help { Help }
+import ./letter { Letter }
 import ./nave { Nave }
 import ./plan { Plan }
 import ./riddles { Caption, Discovery, Inscription }
 import ./walking
 
 view Page() {
-  <main class="dark" on.keydown={walking.press(event)} on.keyup={walking.release(event)}>
+  <main
+    class="dark"
+    on.keydown={
+      walking.press(event)
+      help.press(event)
+    }
+    on.keyup={walking.release(event)}
+  >
     <section class="stage"><Nave/><Caption/></section>
     <aside>
-      <header><h1>"Where the Window Points"</h1></header>
+      <Masthead/>
       <Inscription/>
       <Dials/>
       <Plan/>
     </aside>
     <Discovery/>
+    <Letter/>
+    <Help/>
+    <dialog.ConfirmDialog/>
     <tooltips.Tooltips/>
   </main>
+}
+
+view Masthead() {
+  <header>
+    <h1>"Where the Window Points"</h1>
+    <button
+      class="icon ghost"
+      aria-label="Letter"
+      data-tip="The builder’s letter"
+      on.click={letter.open()}
+    >
+      <Icon name={icons.scroll_text}/>
+    </button>
+    <button class="icon ghost" aria-label="Help" data-tip="How to play" on.click={help.open()}>
+      <Icon name={icons.info}/>
+    </button>
+  </header>
 }

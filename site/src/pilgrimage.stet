@@ -66,3 +66,10 @@ action unveil(riddle: Riddle) {
 }
 
 pub fn put_discovery_away() { @discovery = none }
+
+pub fn begin_again() {
+  unveil.stop()
+  @slid = 1.0
+  @discovery = none
+  @saved.set(Progress { seed: Random.below(1_000_000_000) })
+}

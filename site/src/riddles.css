@@ -29,10 +29,8 @@ p { margin: 0; text-wrap: balance }
   text-shadow: 0 -1px 0 black;
 }
 
-.gloss, .advice { font-size: 0.9rem; line-height: 1.35 }
-.gloss { color: var(--brass) }
+.gloss { color: var(--brass); font-size: 0.9rem; line-height: 1.35 }
 .gloss:empty { display: none }
-.advice { color: var(--faded) }
 
 .caption {
   position: absolute;

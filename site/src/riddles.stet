@@ -2,6 +2,7 @@
 import widgets/dialog
 import ./emblems { FigureEmblem }
 import ./hours
+import ./letter
 import ./nudges { Nudges }
 import ./pilgrimage
 import ./rules/alignment { Riddle }
@@ -26,6 +27,13 @@ pub view Inscription() {
       <Verse riddle={riddle}/>
       <p class="gloss">{inscriptions.gloss(riddle)}</p>
       <Nudges riddle={riddle}/>
+    } else {
+      <blockquote class="verse">
+        <p>"Seven stones stand open."</p>
+        <p>"The light has nothing left to point at,"</p>
+        <p>"and comes every morning all the same."</p>
+      </blockquote>
+      <button on.click={letter.open()}>"Read the letter, or begin again"</button>
     }
   </section>
 }
@@ -61,7 +69,14 @@ pub view Discovery() {
     if pilgrimage.chain.current() is some(next) {
       <h2>"And cut beneath it"</h2>
       <Verse riddle={next}/>
+      <button class="primary" on.click={pilgrimage.put_discovery_away()}>"Walk on"</button>
+    } else {
+      <button class="primary" on.click={finish()}>"Read the whole letter"</button>
     }
-    <button class="primary" on.click={pilgrimage.put_discovery_away()}>"Walk on"</button>
   </dialog.Dialog>
+}
+
+fn finish() {
+  pilgrimage.put_discovery_away()
+  letter.open()
 }

@@ -1,0 +1,64 @@
+import test_tabs { css, wait }
+import ./helpers { enter, open_stones, reading, set_dials, verse }
+
+with test_tabs
+
+test "a whole visit ends with the whole letter" {
+  set_time_limit(5m)
+  tab = enter()
+  tab.resize(700, 690)
+  answers: List<(Text, Int, Int, Int)> = [
+    ("the spiral on the second step", 83, 14, 55),
+    ("the spiral on the tomb", 32, 12, 0),
+    ("the arrow on the floor", 83, 12, 7),
+    ("the arrow on a pillar", 354, 10, 23),
+    ("the ring on the north wall", 271, 9, 18),
+    ("the ring on the floor", 212, 16, 48),
+    ("the hourglass on the west wall", 138, 5, 36),
+  ]
+  for i, (stone, day, hour, minute) in answers {
+    tab.click("Walk to {stone}")
+    set_dials(tab, day, hour, minute)
+    wait(8s)
+    expect tab.is_visible("Behind {stone}") and open_stones(tab) == i + 1
+    tab.click(if i < 6 { "Walk on" } else { "Read the whole letter" })
+  }
+
+  expect tab.count(css(".letter li")) == 7 and tab.is_visible("Hew the mason made this.")
+  expect tab.texts(css(".letter small"))[3] == "21 December, 10:23, the arrow on a pillar"
+}
+
+test "the letter holds only what's been found, and beginning again asks first" {
+  tab = enter()
+  tab.store(:local, "progress", `{"seed":152,"solved":2}`)
+  tab.click("Letter")
+  expect tab.count(css(".letter li")) == 2 and tab.is_visible("5 parts are still behind stone.")
+  tab.click("Begin again")
+  tab.click("Cancel")
+  expect open_stones(tab) == 2
+  tab.click("Begin again")
+  tab.click("Close the stones")
+  expect open_stones(tab) == 0 and verse(tab).contains("red bird")
+  expect tab.stored(:local, "progress") != `{"seed":152,"solved":0}`
+}
+
+test "the shortcuts that the guide lists turn the dials" {
+  tab = enter()
+  for key in ["l", "l", "j", "k", "k", "i"] { tab.press(key) }
+  expect reading(tab, "Hour") == "12:24, about Sext" and reading(tab, "Day") == "6 April, spring"
+  tab.press("?")
+  expect tab.is_visible("Four minutes later")
+}
+
+test "the page fits a phone" {
+  tab = enter()
+  tab.resize(360, 740)
+  expect not tab.overflows_horizontally(css("html"))
+    and not tab.overflows_horizontally(css("aside"))
+}
+
+test "clicking and typing at random breaks nothing" {
+  set_time_limit(5m)
+  tab = enter()
+  expect tab.run_random_steps(40) succeeds
+}
