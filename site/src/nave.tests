@@ -1,5 +1,6 @@
-import test_tabs
-import ./helpers { color_seen, enter, is_red, is_shade }
+import test_tabs { wait }
+import ./helpers { color_seen, enter, is_red, is_shade, set_dials, settle }
+import ./rules/route
 import ./rules/space { point }
 import ./rules/visitor { on_arrival }
 
@@ -11,4 +12,19 @@ test "the red bird is painted where the sun puts it" {
   tab = enter()
   expect is_red(color_seen(tab, on_arrival, point(10.49, -0.97, 0.0)))
   expect is_shade(color_seen(tab, on_arrival, point(12.5, -0.97, 0.0)))
+}
+
+test "light that reaches the doorway isn't painted on the view through it" {
+  set_time_limit(120s)
+  var walker = on_arrival, walk = route.to_stone(on_arrival.at, :west_wall)
+  while walk.advance(edit walker, 0.2) {}
+  tab = enter()
+  tab.click("Walk to the hourglass on the west wall")
+  wait(4s)
+
+  // On 20 April at 6:37 the sun is due east, and the crown is thrown straight at the door.
+  set_dials(tab, 109, 6, 37)
+  settle()
+  grass = color_seen(tab, walker, point(0.0, 0.55, 0.6))
+  expect grass.g > grass.r > grass.b and grass.g < 175
 }

@@ -62,6 +62,12 @@ fn Painter.paint_stone(self, brush: Brush, niches: [Niche]) {
 fn Painter.paint_pools(self, brush: Brush) {
   brush.clear()
   sunlight.draw_pools(brush, @lighting, none)
+
+  // Light that reaches another opening goes out through it.
+  for opening in windows.openings {
+    if brush.trace_one(opening.plane.place(opening.panes[0].shape)) { brush.fill("black") }
+  }
+
   for block in back_to_front(brush.camera.eye) {
     sunlight.mask(brush, chapel.blocks[block])
     sunlight.draw_pools(brush, @lighting, block)

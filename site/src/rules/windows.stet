@@ -6,8 +6,8 @@ import ./glass { Figure, Pane, Tint }
 import ./polygon { Polygon }
 import ./space { Plane, Spot, east, heading, north, point, spot }
 
-// `plane` faces into the room, and `outline` is convex. Later panes lie over earlier ones, and
-// wherever there's no pane there is stone.
+// `plane` faces into the room, and `outline` is convex. The first pane fills the hole, and each
+// later one lies over those before it.
 pub data Opening { plane: Plane, outline: Polygon, panes: List<Pane>, figure: Figure? = none }
 
 // The plane of a figure's window. Its origin is the figure's heart.
