@@ -20,6 +20,17 @@ main { display: grid; grid-template: minmax(0, 1fr) / minmax(0, 1fr) 24.5rem; he
 .stage { position: relative; overflow: hidden }
 .stage canvas { position: absolute; inset: 0; width: 100%; height: 100% }
 
+.stage .chapel { cursor: grab; touch-action: none; outline-offset: -2px }
+.stage .dust { pointer-events: none }
+.stage::before {
+  content: "";
+  position: absolute;
+  inset: 0;
+  z-index: 1;
+  background: radial-gradient(closest-corner, transparent 45%, #08061080);
+  pointer-events: none;
+}
+
 aside {
   display: flex;
   flex-direction: column;

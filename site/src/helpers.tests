@@ -1,12 +1,14 @@
 import math { tau }
-import test_tabs { BrowserTab, TestColor, css, open_tab, wait }
+import test_tabs { BrowserTab, TestColor, css, open_blank_tab, wait }
 import ./paint/camera { Camera }
 import ./rules/space { Point, Spot, spot }
 import ./rules/visitor { Visitor }
 
 // Every frame has to be painted, so the tests make do with few and small ones.
-pub fn enter() -> BrowserTab {
-  tab = open_tab("/")
+pub fn enter(is_still: Bool = true) -> BrowserTab {
+  tab = open_blank_tab()
+  tab.set_reduced_motion(is_still)
+  tab.visit("/")
   tab.resize(860, 820)
   tab.set_frame_rate(5)
   settle()

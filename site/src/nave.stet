@@ -3,7 +3,9 @@ import browser
 import extra/gestures
 import ./hours
 import ./nudges
+import ./paint/brush { Brush }
 import ./paint/camera { Camera }
+import ./paint/dust { Mote }
 import ./paint/scene { Painter, Scene }
 import ./paint/tablets { Niche, Vigil }
 import ./pilgrimage
@@ -13,7 +15,10 @@ import ./rules/stones
 import ./walking
 
 // A very dense screen is drawn at less than its full resolution, to keep walking smooth.
-const most_pixels = 2_600_000.0
+const most_pixels = 2_200_000.0
+
+// The motes that belong to the latest picture.
+var motes = List<Mote>()
 
 pub view Nave() {
   var pointers = gestures.Pointers.new()
@@ -29,6 +34,7 @@ pub view Nave() {
     on.pointerup={if @pointers.lift(event) { walk_toward(event) }}
     on.pointercancel={@pointers.cancel(event)}
   ></canvas>
+  <canvas class="dust" aria-hidden="true" on.mount={await stir_dust(element)}></canvas>
 }
 
 fn camera_for(event: PointerEvent) -> Camera {
@@ -62,12 +68,22 @@ fn keep_painted(canvas: HTMLCanvasElement) {
   var painted: Scene? = none
   loop {
     _ = await Window.next_frame()
-    size = spot(F64(max(canvas.client_width, 1)), F64(max(canvas.client_height, 1)))
-    latest = current_scene(size)
+    latest = current_scene(size_of(canvas))
     if painted == latest { continue }
-    if painted?.camera.size != size { fit(canvas, size) }
+    fit(canvas)
     painter.paint(latest)
+    @motes = painter.motes(latest.camera)
     painted = latest
+  }
+}
+
+fn stir_dust(canvas: HTMLCanvasElement) {
+  if Window.matches_media("(prefers-reduced-motion: reduce)") { return }
+  pen = canvas.get_context("2d") else return
+  loop {
+    now = await Window.next_frame()
+    fit(canvas)
+    dust.draw(Brush { pen, camera: Camera(walking.visitor, size_of(canvas)) }, @motes, now / 1000.0)
   }
 }
 
@@ -86,8 +102,15 @@ fn current_scene(size: Spot) -> Scene {
   }
 }
 
-fn fit(canvas: HTMLCanvasElement, size: Spot) {
+fn size_of(canvas: HTMLCanvasElement) -> Spot {
+  spot(F64(max(canvas.client_width, 1)), F64(max(canvas.client_height, 1)))
+}
+
+// Gives a canvas as many pixels as it covers on the screen.
+fn fit(canvas: HTMLCanvasElement) {
+  size = size_of(canvas)
   density = min(window.device_pixel_ratio, (most_pixels / (size.x * size.y)).sqrt())
-  canvas.width = (size.x * density).ceil()
-  canvas.height = (size.y * density).ceil()
+  pixels = size.map(side => (side * density).ceil())
+  if F64(canvas.width) != pixels.x { canvas.width = pixels.x }
+  if F64(canvas.height) != pixels.y { canvas.height = pixels.y }
 }

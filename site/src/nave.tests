@@ -1,4 +1,4 @@
-import test_tabs { wait }
+import test_tabs { css, wait }
 import ./helpers { color_seen, enter, is_red, is_shade, set_dials, settle }
 import ./rules/route
 import ./rules/space { point }
@@ -27,4 +27,12 @@ test "light that reaches the doorway isn't painted on the view through it" {
   settle()
   grass = color_seen(tab, walker, point(0.0, 0.55, 0.6))
   expect grass.g > grass.r > grass.b and grass.g < 175
+}
+
+test "dust drifts, unless she has asked for less motion" {
+  is_still = each(true, false)
+  tab = enter(is_still: is_still)
+
+  // The canvas is only given a size when it's drawn on.
+  expect (tab.attribute(css(".dust"), "width") is none) == is_still
 }

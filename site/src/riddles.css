@@ -34,6 +34,7 @@ p { margin: 0; text-wrap: balance }
 
 .caption {
   position: absolute;
+  z-index: 2;
   inset: 0.75rem 0.75rem auto;
   width: fit-content;
   margin: auto;

@@ -5,14 +5,13 @@ import ./camera { Camera }
 
 pub data Brush { pen: CanvasRenderingContext2D, camera: Camera }
 
-// Blacks out the canvas, and scales the pen so that the camera's picture fills it.
-pub fn Brush.clear(self) {
+// Empties the canvas, and scales the pen so that the camera's picture fills it.
+pub fn Brush.wipe(self) {
   size = @camera.size
   @pen.set_transform(F64(@pen.canvas.width) / size.x, 0, 0, F64(@pen.canvas.height) / size.y, 0, 0)
   @pen.line_join = :round
   @pen.line_cap = :round
-  @pen.fill_style = "black"
-  @pen.fill_rect(0, 0, size.x, size.y)
+  @pen.clear_rect(0, 0, size.x, size.y)
 }
 
 // Makes the shapes the pen's path, and returns false if none of them is in view.
@@ -61,6 +60,12 @@ pub fn Brush.trace_line(self, line: [Point]) {
 pub fn Brush.fill(self, color: Str) {
   @pen.fill_style = color
   @pen.fill()
+}
+
+pub fn Brush.erase(self) {
+  @pen.global_composite_operation = :destination_out
+  @fill("black")
+  @pen.global_composite_operation = :source_over
 }
 
 // The line is as wide as `meters` would look at the point `near`.

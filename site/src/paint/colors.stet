@@ -52,11 +52,11 @@ fn sky(overhead: Int, horizon: Int, ambient: Int, sunlight: Int, daylight: F64) 
 
 // The sky for some heights of the sun, in degrees.
 const skies: List<(F64, Sky)> = [
-  (-14.0, sky(0x0a1230, 0x1a2850, 0x2c365c, 0x000000, 0.0)),
+  (-14.0, sky(0x0a1230, 0x1a2850, 0x323d66, 0x000000, 0.0)),
   (-5.0, sky(0x28356e, 0xb0607a, 0x3c3d66, 0x000000, 0.2)),
   (0.0, sky(0x5668a8, 0xff9a58, 0x494464, 0x401400, 0.55)),
   (4.0, sky(0x7b9bd0, 0xffc98a, 0x4d4a66, 0xffd2a4, 0.85)),
-  (16.0, sky(0x7fb2ea, 0xe6eff2, 0x464f6a, 0xfffaf0, 1.0)),
+  (16.0, sky(0x7fb2ea, 0xe6eff2, 0x4b536c, 0xfffaf0, 1.0)),
 ]
 
 pub fn sky_at(time: Time) -> Sky {

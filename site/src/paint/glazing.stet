@@ -1,44 +1,33 @@
-// Draws the windows, and the sky that shows through the gaps.
+// Draws the windows, and the gaps that have no glass.
 import browser
 import ../rules/calendar { Time }
 import ../rules/light
 import ../rules/windows { Opening }
 import ./brush { Brush }
-import ./colors { Sky, css, hex }
+import ./colors { Sky, css }
+import ./outdoors
 
 pub fn draw(brush: Brush, opening: Opening, time: Time, sky: Sky) {
-  plane = opening.plane
-  if brush.camera.outline(plane.place(opening.outline)).is_empty() { return }
-  sunshine = light.beam_through(plane, time).map(beam => beam.slant().sqrt()) else 0.0
-  brightness = 0.25 + sky.daylight * (0.6 + 0.5 * sunshine)
-  outdoors = landscape(brush, sky)
-  for pane in opening.panes {
-    if not brush.trace_one(plane.place(pane.shape)) { continue }
-    if pane.tint == :air {
-      brush.pen.fill_style = outdoors
-      brush.pen.fill()
-    } else {
-      brush.fill(css(colors.of_tint(pane.tint) * brightness))
-    }
-
-    brush.stroke("#15121a", 0.026, plane.origin)
+  if not brush.trace_one(opening.plane.place(opening.panes[0].shape)) { return }
+  if opening.figure is none {
+    brush.pen.save()
+    brush.pen.clip()
+    outdoors.draw(brush, time, sky)
+    brush.pen.restore()
+  } else {
+    draw_glass(brush, opening, time, sky)
   }
 }
 
-// Sky above the horizon, and fields below it.
-fn landscape(brush: Brush, sky: Sky) -> CanvasGradient {
-  camera = brush.camera
-  horizon = camera.size.y / 2.0 + camera.focal_length * camera.ahead.z / camera.up.z
-  fade = brush.pen.create_linear_gradient(
-    0,
-    horizon - camera.focal_length,
-    0,
-    horizon + camera.focal_length,
-  )
-  fields = hex(0x7d9150).times(sky.horizon)
-  fade.add_color_stop(0.15, css(sky.overhead))
-  fade.add_color_stop(0.498, css(sky.horizon))
-  fade.add_color_stop(0.502, css(fields.mix(sky.horizon, 0.4)))
-  fade.add_color_stop(0.6, css(fields))
-  fade
+fn draw_glass(brush: Brush, opening: Opening, time: Time, sky: Sky) {
+  sunshine = light.beam_through(opening.plane, time).map(beam => beam.slant().sqrt()) else 0.0
+  brightness = 0.3 + sky.daylight * (0.6 + 0.35 * sunshine)
+  for i, pane in opening.panes {
+    if not brush.trace_one(opening.plane.place(pane.shape)) { continue }
+
+    // Blown glass is never the same thickness twice.
+    glass = colors.of_tint(pane.tint) * brightness * (1.0 + 0.16 * (F64(i) * 2.4).sin())
+    brush.fill(css(if pane.tint == :air { sky.horizon.mix(sky.overhead, 0.4) } else { glass }))
+    brush.stroke("#15121a", 0.022, opening.plane.origin)
+  }
 }

@@ -8,8 +8,9 @@ import ../rules/space { Plane, Point, Spot, spot }
 import ../rules/stones { Stone }
 import ../rules/windows { Opening }
 import ./colors { Color, hex }
+import ./wear { Wear }
 
-pub data Tile { corners: List<Point>, center: Point, color: Color }
+pub data Tile { corners: List<Point>, center: Point, color: Color, wear: Wear }
 pub data Facing { face: Face, mortar: Color, tiles: List<Tile>, marked: List<Stone> }
 
 // `blocks` is in the order of `chapel.blocks`.
@@ -128,6 +129,7 @@ fn weathered(plane: Plane, shape: [Spot], color: Color, edit luck: Rng) -> Tile 
     corners: plane.place(shape),
     center,
     color: stone * (0.92 + 0.16 * luck.float()) * exposure(center, plane.normal),
+    wear: Wear(plane, shape, edit luck),
   }
 }
 

@@ -8,11 +8,12 @@ import ../rules/windows
 import ./brush { Brush }
 import ./camera { Camera }
 import ./chalk
-import ./colors { css }
+import ./colors { Sky, css, hex }
+import ./dust { Mote }
 import ./glazing
 import ./greenery
 import ./lighting { Lighting }
-import ./masonry { Facing, Masonry }
+import ./masonry { Facing, Masonry, Tile }
 import ./sunlight { Layers }
 import ./tablets { Niche, Vigil }
 
@@ -47,25 +48,30 @@ pub fn Painter.paint(edit self, scene: Scene) {
   if scene.vigil is some(vigil) { tablets.draw_vigil(brush, vigil) }
 }
 
+pub fn Painter.motes(self, camera: Camera) -> List<Mote> {
+  @lighting.shafts.filter_map(shaft => dust.mote_in(shaft, camera))
+}
+
 // The chapel as it would look if all of it were in the shade.
 fn Painter.paint_stone(self, brush: Brush, niches: [Niche]) {
-  brush.clear()
+  brush.wipe()
   for facing in @masonry.shell { @draw_facing(brush, facing, niches) }
   for opening in windows.openings { glazing.draw(brush, opening, @lighting.time, @lighting.sky) }
+  greenery.draw_litter(brush, @lighting)
   for figure in Figure.all { greenery.draw_ivy(brush, figure, @lighting) }
   for block in back_to_front(brush.camera.eye) {
     for facing in @masonry.blocks[block] { @draw_facing(brush, facing, niches) }
   }
 }
 
-// The sunlight alone. Each block is blacked in first, to hide the light that's behind it.
+// The sunlight alone. Each block first hides the light that's behind it.
 fn Painter.paint_pools(self, brush: Brush) {
-  brush.clear()
+  brush.wipe()
   sunlight.draw_pools(brush, @lighting, none)
 
   // Light that reaches another opening goes out through it.
   for opening in windows.openings {
-    if brush.trace_one(opening.plane.place(opening.panes[0].shape)) { brush.fill("black") }
+    if brush.trace_one(opening.plane.place(opening.panes[0].shape)) { brush.erase() }
   }
 
   for block in back_to_front(brush.camera.eye) {
@@ -82,9 +88,22 @@ fn Painter.draw_facing(self, brush: Brush, facing: Facing, niches: [Niche]) {
   for tile in facing.tiles {
     if not brush.trace_one(tile.corners) { continue }
     brush.fill(css(tile.color.times(@lighting.shade_at(tile.center, plane.normal))))
+    draw_wear(brush, tile, @lighting.sky)
   }
 
   for stone in facing.marked { tablets.draw(brush, stone, niches, @lighting) }
+}
+
+// Wear fades in as she comes near, which saves drawing it on most blocks.
+fn draw_wear(brush: Brush, tile: Tile, sky: Sky) {
+  clarity = min((8.0 - (tile.center - brush.camera.eye).length()) / 3.0, 1.0)
+  if clarity <= 0.0 { return }
+  lichen = hex(0xc8d0a0).times(sky.ambient) * 2.6
+  if brush.trace(tile.wear.stains) { brush.fill(css(hex(0x0c1008), opacity: 0.07 * clarity)) }
+  if brush.trace(tile.wear.lichen) { brush.fill(css(lichen, opacity: 0.07 * clarity)) }
+  if tile.wear.crack.is_empty() { return }
+  brush.trace_line(tile.wear.crack)
+  brush.stroke(css(hex(0x0d0b10), opacity: 0.45 * clarity), 0.008, tile.center)
 }
 
 // Positions in `chapel.blocks`, ordered so that no block hides one that comes after it.

@@ -37,29 +37,36 @@ pub fn draw_pools(brush: Brush, lighting: Lighting, block: Int?) {
     sunlight = lighting.sky.sunlight * pool.plane.normal.dot(lighting.sun).pow(0.25)
     for patch in pool.patches {
       if not brush.trace(patch.shapes) { continue }
-      brush.fill(css(colors.of_tint(patch.tint).times(sunlight)))
+      if patch.tint == :lead {
+        brush.erase()
+      } else {
+        brush.fill(css(colors.of_tint(patch.tint).times(sunlight)))
+      }
     }
   }
 }
 
-// Blacks in a block, to hide whatever light has been drawn behind it.
+// Rubs out whatever light has been drawn behind a block.
 pub fn mask(brush: Brush, block: Block) {
   near_side = block.solid.faces.filter(face => brush.camera.sees_front_of(face.plane))
-  if brush.trace(near_side.map(face => face.corners)) { brush.fill("black") }
+  if brush.trace(near_side.map(face => face.corners)) { brush.erase() }
 }
 
 pub fn Layers.shine_on(self, picture: Brush, lighting: Lighting) {
   (haze, blur) = (Brush { ..picture, pen: @haze }, Brush { ..picture, pen: @blur })
-  haze.clear()
+  haze.wipe()
   draw_shafts(haze, lighting)
   lay(haze, @pools, :screen, 0.3)
-  blur.clear()
+  blur.wipe()
   lay(blur, @haze, :source_over, 1.0)
   lay(haze, @blur, :source_over, 0.7)
 
-  lay(picture, @pools, :color_dodge, 0.55)
-  lay(picture, @pools, :screen, 0.75)
-  lay(picture, @haze, :screen, 0.7)
+  // The first coat keeps the colors from going pale on gray stone, the second brings out the
+  // stone's joints, and the third makes it glow.
+  lay(picture, @pools, :source_over, 0.45 * lighting.sky.sunlight.y)
+  lay(picture, @pools, :color_dodge, 0.4)
+  lay(picture, @pools, :screen, 0.7)
+  lay(picture, @haze, :screen, 0.52)
 }
 
 const shaft_pieces = 4

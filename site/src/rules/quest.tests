@@ -1,11 +1,6 @@
-import ./route
 import ./visitor { on_arrival }
 
-fn watching(stone: Stone) -> Visitor {
-  var walker = on_arrival, walk = route.to_stone(on_arrival.at, stone)
-  while walk.advance(edit walker, 0.1) {}
-  walker
-}
+fn watching(stone: Stone) -> Visitor { visitor.facing(stone, (stone.center + stone.facing).xy()) }
 
 test "any chain can be followed to its end, one stone at a time" (seed: Int) {
   set_time_limit(120s)
@@ -14,15 +9,13 @@ test "any chain can be followed to its end, one stone at a time" (seed: Int) {
   for i, figure in Figure.all {
     riddle = quest.current() else panic("the chain ended early")
     expect riddle.figure == figure
-    expect quest.witness(riddle.time, watchers[Int(riddle.stone)]) == riddle.stone
+    expect quest.witness(riddle.time, watching(riddle.stone)) == riddle.stone
     expect Stone.all.count(stone => quest.is_open(stone)) == i + 1
     expect quest == Quest(seed, i + 1)
   }
 
   expect quest.current() is none
 }
-
-const watchers: List<Visitor> = Stone.all.map(watching)
 
 test "a later riddle can't be answered early, nor the first from afar" {
   var quest = Quest(1, 0)

@@ -14,13 +14,17 @@ const footholds: List<Spot> =
 // A walk that's under way. She keeps her eyes on `focus`, if there is one.
 pub type Walk { waypoints: List<Spot>, focus: Point? }
 
-pub fn to_spot(from: Spot, goal: Spot) -> Walk { Walk { waypoints: path(from, goal), focus: none } }
+pub fn to_spot(from: Spot, goal: Spot) -> Walk {
+  Walk { waypoints: path(from, goal, _ => true), focus: none }
+}
 
-// She stands back from an upright stone. A figure on the ground is the right way up from the
-// window's side, and most of the windows are in the south.
+// She stands far enough back to see the light coming. A figure on the ground is the right way up
+// from its window's side, and most of the light comes from the south and west.
 pub fn to_stone(from: Spot, stone: Stone) -> Walk {
-  offset = if stone.facing.z > 0.0 { spot(-1.3, -1.3) } else { stone.facing.xy() * 2.9 }
-  Walk { waypoints: path(from, stone.center.xy() + offset), focus: stone.center }
+  offset = if stone.facing.z > 0.0 { spot(-2.2, -0.8) } else { stone.facing.xy() * 2.9 }
+  waypoints =
+    path(from, stone.center.xy() + offset, at => visitor.facing(stone, at).is_watching(stone))
+  Walk { waypoints, focus: stone.center }
 }
 
 // Moves the visitor on, and returns false once she has arrived and is still.
@@ -43,11 +47,12 @@ pub fn Walk.advance(edit self, edit visitor: Visitor, seconds: F64) -> Bool {
   not (is_facing and @waypoints.is_empty())
 }
 
-// The corners of a path to the reachable foothold that's nearest to the goal.
-fn path(from: Spot, goal: Spot) -> List<Spot> {
+// The corners of a path to the nearest foothold to the goal that can be reached, and will do.
+fn path(from: Spot, goal: Spot, will_do: fn(Spot) -> Bool) -> List<Spot> {
   reached = flood(from)
-  var index =
-    List.filled_by(reached.size, i => i).min_by(i => (reached[i].at - goal).length()) else 0
+  nearest_first =
+    List.filled_by(reached.size, i => i).sorted_by(i => (reached[i].at - goal).length())
+  var index = nearest_first.first_where(i => will_do(reached[i].at)) else 0
   var steps = List<Spot>()
   while index != 0 {
     steps.push(reached[index].at)

@@ -59,6 +59,12 @@ pub fn Visitor.turn_toward(edit self, target: Point, share: F64) {
   @turn(left * share, (line.z.atan2(line.xy().length()) - @pitch) * share)
 }
 
+pub fn facing(stone: Stone, from: Spot) -> Visitor {
+  var visitor = Visitor { at: from, yaw: 0.0, pitch: 0.0 }
+  visitor.turn_toward(stone.center, 1.0)
+  visitor
+}
+
 pub fn Visitor.is_watching(self, stone: Stone) -> Bool {
   line = stone.center - @eye()
   line.length() <= witness_range

@@ -1,9 +1,3 @@
-fn facing(stone: Stone, x: F64, y: F64) -> Visitor {
-  var visitor = Visitor { at: spot(x, y), yaw: 0.0, pitch: 0.0 }
-  visitor.turn_toward(stone.center, 1.0)
-  visitor
-}
-
 expect can_stand(on_arrival.at)
 
 test "she slides along a wall, and stops at a pillar" {
@@ -15,9 +9,9 @@ test "she slides along a wall, and stops at a pillar" {
 }
 
 test "she watches a stone only from near by, facing it, with nothing between" {
-  near = facing(:middle_pillar, 8.0, -1.0)
+  near = facing(:middle_pillar, spot(8.0, -1.0))
   expect near.is_watching(:middle_pillar)
   expect not Visitor { ..near, yaw: near.yaw + 0.7 }.is_watching(:middle_pillar)
-  expect not facing(:middle_pillar, 4.0, -1.0).is_watching(:middle_pillar)
-  expect not facing(:middle_pillar, 8.0, 4.0).is_watching(:middle_pillar)
+  expect not facing(:middle_pillar, spot(4.0, -1.0)).is_watching(:middle_pillar)
+  expect not facing(:middle_pillar, spot(8.0, 4.0)).is_watching(:middle_pillar)
 }
