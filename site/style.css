@@ -21,6 +21,19 @@ main { display: grid; grid-template: minmax(0, 1fr) / minmax(0, 1fr) 24.5rem; he
 .stage canvas { position: absolute; inset: 0; width: 100%; height: 100% }
 
 .stage .chapel { cursor: grab; touch-action: none; outline-offset: -2px }
+.stage .on-stone { cursor: pointer }
+.stage .pointed-at {
+  position: absolute;
+  inset: auto 0 1rem;
+  z-index: 2;
+  width: fit-content;
+  margin: auto;
+  padding: 0.2rem 0.9rem;
+  border-radius: 1rem;
+  background: #14121ad0;
+  color: var(--brass);
+  pointer-events: none;
+}
 .stage .dust { pointer-events: none }
 .stage::before {
   content: "";

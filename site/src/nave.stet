@@ -11,7 +11,7 @@ import ./paint/tablets { Niche, Vigil }
 import ./pilgrimage
 import ./rules/chapel { Hit }
 import ./rules/space { Spot, spot }
-import ./rules/stones
+import ./rules/stones { Stone }
 import ./walking
 
 // A very dense screen is drawn at less than its full resolution, to keep walking smooth.
@@ -22,19 +22,33 @@ var motes = List<Mote>()
 
 pub view Nave() {
   var pointers = gestures.Pointers.new()
+  var pointed_at: Stone? = none
+
+  // Once she moves, the pointer is over something else.
+  task forget_stone {
+    restart on walking.visitor
+
+    @pointed_at = none
+  }
 
   <canvas
     class="chapel"
+    class.on-stone={@pointed_at is not none}
     role="img"
     tabindex="0"
     aria-label="Inside the chapel"
     on.mount={await keep_painted(element)}
     on.pointerdown={@pointers.press(event)}
-    on.pointermove={if @pointers.move(event) is some(motion) { drag(motion, event) }}
+    on.pointermove={
+      if @pointers.move(event) is some(motion) { drag(motion, event) }
+      @pointed_at = stone_under(event)
+    }
+    on.pointerleave={@pointed_at = none}
     on.pointerup={if @pointers.lift(event) { walk_toward(event) }}
     on.pointercancel={@pointers.cancel(event)}
   ></canvas>
   <canvas class="dust" aria-hidden="true" on.mount={await stir_dust(element)}></canvas>
+  if @pointed_at is some(stone) { <p class="pointed-at">"Walk to {stone.title()}"</p> }
 }
 
 fn camera_for(event: PointerEvent) -> Camera {
@@ -51,6 +65,8 @@ fn hit_under(event: PointerEvent) -> Hit? {
   lens = camera_for(event)
   chapel.first_hit(lens.eye, lens.ray_through(spot(event.x, event.y)))
 }
+
+fn stone_under(event: PointerEvent) -> Stone? { stones.struck_by(try hit_under(event)) }
 
 fn walk_toward(event: PointerEvent) {
   hit = hit_under(event) else return

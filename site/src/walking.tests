@@ -48,3 +48,15 @@ test "a drag turns her head, and isn't taken for a click" {
   expect tab.attribute(css(".sight"), "transform") != before
   expect on_plan(tab, ".you") == on_arrival.at
 }
+
+test "a stone is named under the pointer, and a click walks her up to it" {
+  tab = enter()
+  pixel = pixel_of(tab, on_arrival, Stone.third_step.center)
+  tab.point_at("Inside the chapel", pixel.x, pixel.y)
+  expect tab.texts(css(".pointed-at")) == ["Walk to the ring on the third step"]
+  tab.pointer_down()
+  tab.pointer_up()
+  wait(3s)
+  expect 2.0 < (on_plan(tab, ".you") - Stone.third_step.center.xy()).length() < 3.0
+  expect tab.count(css(".pointed-at")) == 0
+}
