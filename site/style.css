@@ -63,6 +63,6 @@ dialog::backdrop { background: #0a080e70; backdrop-filter: none }
 /* On a tall screen the chapel stays in view, and the rest scrolls beneath it. */
 @media (max-width: 56rem) and (orientation: portrait) {
   main { grid-template: 42dvh minmax(0, 1fr) / minmax(0, 1fr) }
-  aside { gap: 0.6rem; padding: 0.5rem max(1rem, 50vw - 15rem); border-left: 0 }
+  aside { gap: 0.3rem; padding: 0.2rem max(1rem, 50vw - 15rem); border-left: 0 }
   h1 { font-size: 1.15rem }
 }

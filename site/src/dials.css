@@ -34,3 +34,7 @@ text { text-anchor: middle; dominant-baseline: central }
 .letter { fill: var(--faded); font-size: 12px }
 .reading { fill: var(--vellum); font-size: 17px }
 .note { fill: var(--brass); font-size: 11.5px; font-style: italic }
+
+@media (max-width: 32rem) {
+  .dial > svg { max-width: 9.5rem }
+}

@@ -24,3 +24,16 @@ text { fill: var(--faded); font-size: 0.8px }
 @media (orientation: portrait) {
   .plan { flex-basis: 14rem }
 }
+
+/* A low window has no room under the dials, so the plan moves to a corner of the chapel. */
+@media (min-width: 60rem) and (max-height: 46rem) {
+  .plan {
+    position: fixed;
+    bottom: 0.75rem;
+    left: 0.75rem;
+    z-index: 3;
+    width: 16rem;
+    border-radius: 0.5rem;
+    background: #14121ae0;
+  }
+}

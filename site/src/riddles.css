@@ -52,3 +52,10 @@ p { margin: 0; text-wrap: balance }
 .seal { width: 4rem; box-shadow: 0 0 0 2px var(--brass) }
 h2 { margin: 0; color: var(--faded); font-size: 1rem; font-variant: small-caps; font-weight: 400; letter-spacing: 0.06em }
 .message { margin-bottom: 0.6rem; color: var(--vellum); font-size: 1.35rem; line-height: 1.4 }
+
+@media (max-width: 32rem) {
+  .inscription { gap: 0.3rem; min-height: 12.4rem }
+  .tally { margin: 0 }
+  .tally svg { width: 1.5rem }
+  .verse { padding: 0.5rem 0.4rem; font-size: 0.98rem; line-height: 1.3 }
+}
