@@ -3,13 +3,14 @@ import ./hours
 import ./pilgrimage
 import ./rules/alignment { Riddle }
 import ./rules/guidance { Nudge }
+import ./rules/quest { Quest }
 import ./rules/space { Point }
 
-// A nudge is kept with its riddle, so the next riddle starts without one.
-var latest: (Riddle, Nudge)? = none
+// A nudge is kept with the chain as it stood, so the next riddle or a new chain starts without one.
+var latest: (Quest, Nudge)? = none
 
 pub live given: Nudge? = match @latest {
-  some((riddle, nudge)) if pilgrimage.chain.current() == riddle => nudge
+  some((chain, nudge)) if pilgrimage.chain == chain => nudge
   else => none
 }
 
@@ -27,7 +28,7 @@ pub view Nudges(riddle: Riddle) {
   <button
     class="link"
     disabled={@next is none}
-    on.click={if @next is some(nudge) { @latest = (riddle, nudge) }}
+    on.click={if @next is some(nudge) { @latest = (pilgrimage.chain, nudge) }}
   >
     {@next?.request else "That’s all there is to tell"}
   </button>

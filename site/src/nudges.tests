@@ -1,5 +1,5 @@
 import test_tabs { css }
-import ./helpers { color_seen, enter, is_shade, settle }
+import ./helpers { color_seen, enter, is_shade, settle, verse }
 import ./rules/light
 import ./rules/calendar { Time }
 import ./rules/visitor { on_arrival }
@@ -23,4 +23,12 @@ test "nudges give the path, the day and the hour, and end with their riddle" {
   settle()
   expect tab.is_visible("Chalk its path for me")
   expect is_shade(color_seen(tab, on_arrival, later.at))
+}
+
+test "a new chain starts without nudges, even if its first riddle is the same" {
+  tab = enter()
+  tab.click("Chalk its path for me")
+  before = verse(tab)
+  tab.store(:local, "progress", `{"seed":2,"solved":0}`)
+  expect verse(tab) == before and tab.is_visible("Chalk its path for me")
 }
