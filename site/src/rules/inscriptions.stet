@@ -1,5 +1,5 @@
 // The builder's words. A riddle's verse is put together from its alignment, so the two can't drift
-// apart, and each verse gives away less than the one before.
+// apart, and the later verses give less away.
 import ./alignment { Riddle }
 import ./calendar { Bell, Day, Feast, Minute }
 import ./glass { Figure }
@@ -65,6 +65,7 @@ fn day_words(clue: DayClue, day: Day) -> Text {
 fn hour_words(clue: HourClue, minute: Minute) -> Text {
   match clue {
     :bell => bell_words(minute)
+    :half_of_day if (minute - 12 * 60).abs() <= 30 => "with the sun at its height"
     :half_of_day => if minute < 12 * 60 { "as the sun climbs" } else { "as the sun sinks" }
   }
 }

@@ -19,6 +19,8 @@ test "the first verse gives the feast and the hour" {
 test "later verses give less" {
   expect verse(riddle(:key, :north_wall, 354, 670))[0] == "In December, an hour before Sext,"
   expect verse(riddle(:crown, :floor_middle, 212, 419))[0] == "In August, as the sun climbs,"
+  expect verse(riddle(:hare, :floor_by_door, 83, 727))[0]
+    == "On Lady Day, with the sun at its height,"
   last = riddle(:moon, :east_wall, 174, 18 * 60 + 26)
   expect verse(last)[0] == "On a day in summer, as the sun sinks," and gloss(last) == ""
 }
