@@ -10,7 +10,7 @@ const body_radius = 0.4
 const steepest_look = 1.25
 
 // To witness a stone, she has to be this near it, and looking within 35 degrees of it.
-pub const witness_range = 4.5
+const witness_range = 4.5
 const witness_cone = 35.0.to_radians().cos()
 
 // `yaw` is counted from the east toward the north, and `pitch` up from level.
@@ -28,7 +28,11 @@ pub fn can_stand(at: Spot) -> Bool {
     and obstacles.all(obstacle => obstacle.distance_on_plan(at) >= body_radius)
 }
 
-pub fn Visitor.eye(self) -> Point { point(@at.x, @at.y, chapel.ground_height(@at) + eye_height) }
+// Her eyes rise smoothly as she climbs the steps, as if those were a ramp.
+pub fn Visitor.eye(self) -> Point {
+  climbed = chapel.step_edges.sum(edge => (@at.x - edge + 0.5).clamp(0.0, 1.0))
+  point(@at.x, @at.y, eye_height + climbed * chapel.step_rise)
+}
 
 pub fn Visitor.gaze(self) -> Point {
   level = heading(@yaw) * @pitch.cos()

@@ -15,3 +15,8 @@ test "she watches a stone only from near by, facing it, with nothing between" {
   expect not facing(:middle_pillar, spot(4.0, -1.0)).is_watching(:middle_pillar)
   expect not facing(:middle_pillar, spot(8.0, 4.0)).is_watching(:middle_pillar)
 }
+
+test "her eyes rise with the steps" {
+  (x, height) = each((13.0, 1.85), (14.0, 1.95), (16.5, 2.45))
+  expect Visitor { ..on_arrival, at: spot(x, 0.0) }.eye().z.is_near(height, 1e-9)
+}
