@@ -50,3 +50,11 @@ test "a figure whose heart is on the stone is still obstructed if a pillar or a 
   expect stone_under(figure, Time { day, minute }) == stone
   expect not is_unobstructed(figure, stone, Time { day, minute })
 }
+
+test "every riddle's alignment lasts long enough that the dial's steps can't skip it" {
+  for riddle in all_riddles() {
+    for minute in riddle.time.minute - 2..=riddle.time.minute + 2 {
+      expect stone_under(riddle.figure, Time { ..riddle.time, minute }) == riddle.stone
+    }
+  }
+}
