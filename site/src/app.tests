@@ -11,10 +11,10 @@ test "a whole visit ends with the whole letter" {
     ("the spiral on the second step", 83, 14, 55),
     ("the spiral on the tomb", 32, 12, 0),
     ("the arrow on the floor", 83, 12, 7),
-    ("the arrow on a pillar", 354, 10, 23),
+    ("the arrow on a pillar", 12, 10, 22),
     ("the ring on the north wall", 271, 9, 18),
-    ("the ring on the floor", 212, 16, 48),
-    ("the hourglass on the west wall", 138, 5, 36),
+    ("the ring on the floor", 212, 16, 47),
+    ("the hourglass on the west wall", 138, 5, 37),
   ]
   for i, (stone, day, hour, minute) in answers {
     tab.click("Walk to {stone}")
@@ -25,12 +25,12 @@ test "a whole visit ends with the whole letter" {
   }
 
   expect tab.count(css(".letter li")) == 7 and tab.is_visible("Hew the mason made this.")
-  expect tab.texts(css(".letter small"))[3] == "21 December, 10:23, the arrow on a pillar"
+  expect tab.texts(css(".letter small"))[3] == "13 January, 10:22, the arrow on a pillar"
 }
 
 test "the letter holds only what's been found, and beginning again asks first" {
   tab = enter()
-  tab.store(:local, "progress", `{"seed":152,"solved":2}`)
+  tab.store(:local, "progress", `{"seed":842,"solved":2}`)
   tab.click("Letter")
   expect tab.count(css(".letter li")) == 2 and tab.is_visible("5 parts are still behind stone.")
   tab.click("Begin again")
@@ -39,7 +39,7 @@ test "the letter holds only what's been found, and beginning again asks first" {
   tab.click("Begin again")
   tab.click("Close the stones")
   expect open_stones(tab) == 0 and verse(tab).contains("red bird")
-  expect tab.stored(:local, "progress") != `{"seed":152,"solved":0}`
+  expect tab.stored(:local, "progress") != `{"seed":842,"solved":0}`
 }
 
 test "the shortcuts that the guide lists turn the dials" {

@@ -19,7 +19,7 @@ test "nudges give the path, the day and the hour, and end with their riddle" {
   tab.click("Tell me the hour")
   expect tab.texts(css(".advice")) == ["The builder’s day is 25 March, at 14:55."]
 
-  tab.store(:local, "progress", `{"seed":152,"solved":1}`)
+  tab.store(:local, "progress", `{"seed":842,"solved":1}`)
   settle()
   expect tab.is_visible("Chalk its path for me")
   expect is_shade(color_seen(tab, on_arrival, later.at))
@@ -29,6 +29,6 @@ test "a new chain starts without nudges, even if its first riddle is the same" {
   tab = enter()
   tab.click("Chalk its path for me")
   before = verse(tab)
-  tab.store(:local, "progress", `{"seed":2,"solved":0}`)
+  tab.store(:local, "progress", `{"seed":206,"solved":0}`)
   expect verse(tab) == before and tab.is_visible("Chalk its path for me")
 }

@@ -7,12 +7,12 @@ import ./rules/quest { Count, Quest }
 import ./walking
 
 // Everyone's first chain is the same, and was picked for visiting all parts of the chapel.
-const first_seed = 152
+const first_seed = 842
 
-data Progress { seed: Int = first_seed, solved: Count = 0 }
+data Progress { seed: Int, solved: Count = 0 }
 Progress is Json
 
-live saved = storage.slot("progress", Progress {})
+live saved = storage.slot("progress", Progress { seed: first_seed })
 pub live chain = Quest(@saved.value.seed, @saved.value.solved)
 
 // These run from 0 to 1: how long she has watched an alignment, and how far the newest stone has

@@ -64,7 +64,7 @@ test "the caption says what has become of the figure" {
   expect caption(tab) == "The sun isn’t on the red bird’s window."
   set_dials(tab, 174, 1, 0)
   expect caption(tab) == "The sun is down, and the red bird sleeps."
-  tab.store(:local, "progress", `{"seed":152,"solved":1}`)
+  tab.store(:local, "progress", `{"seed":842,"solved":1}`)
   set_dials(tab, 174, 12, 0)
   expect caption(tab) == "Ivy covers the blue fish."
 }
@@ -79,7 +79,7 @@ test "two tabs that witness the same alignment open one stone between them" {
 
 test "a save that makes no sense starts from the first riddle" {
   tab = enter()
-  tab.store(:local, "progress", `{"seed":152,"solved":8}`)
+  tab.store(:local, "progress", `{"seed":842,"solved":8}`)
   tab.reload()
   expect open_stones(tab) == 0 and verse(tab).contains("red bird")
 }

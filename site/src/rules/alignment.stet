@@ -54,7 +54,20 @@ fn alignment_on(feast: Feast, figure: Figure, stone: Stone) -> Alignment? {
   if sun.altitude(time) < least_altitude { return none }
   if beam.slant() < least_slant_on_glass { return none }
   if -beam.travel.dot(stone.facing) < least_slant_on_stone { return none }
-  if stone_under(figure, time) == stone { Alignment { figure, stone, time } } else { none }
+
+  // Most beams go nowhere near the stone, which is quick to see without following them.
+  if (stone.plane().crossing(window.origin, beam.travel) - stone.center).length() > 1.0 {
+    return none
+  }
+
+  if lingers(figure, stone, time) { Alignment { figure, stone, time } } else { none }
+}
+
+// A figure that only clips a stone's edge would be too easy to miss with the dial.
+fn lingers(figure: Figure, stone: Stone, time: Time) -> Bool {
+  [0, -2, 2].all(shift => {
+    stone_under(figure, Time { ..time, minute: calendar.wrap_minute(time.minute + shift) }) == stone
+  })
 }
 
 // Every alignment that falls on a feast. Some are partly obstructed, and won't make riddles.

@@ -136,8 +136,8 @@ fn on_arch(side: F64, radius: F64, joint: Int) -> Spot {
 
 fn furniture() -> List<Block> {
   [
-    upright(:altar, polygon.rectangle(17.0, -1.0, 17.8, 1.0), 0.6, 1.55),
-    upright(:altar, polygon.rectangle(16.94, -1.12, 17.86, 1.12), 1.55, 1.7),
+    upright(:altar, polygon.rectangle(17.0, -1.0, 17.8, 1.0), 0.6, 1.84),
+    upright(:altar, polygon.rectangle(16.94, -1.12, 17.86, 1.12), 1.84, 1.98),
     upright(:tomb, polygon.rectangle(5.0, 3.6, 7.0, 4.9), 0.0, 1.25),
     upright(:tomb, polygon.rectangle(4.92, 3.55, 7.08, 4.95), 1.25, 1.4),
   ] + column(:font, spot(1.7, 2.9), [(0.0, 0.45), (0.3, 0.25), (0.5, 0.52), (1.15, 0.52)])

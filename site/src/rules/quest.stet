@@ -29,9 +29,11 @@ spec fn share_nothing(riddles: [Riddle]) -> Bool {
 // The same seed always gives the same riddles, so a visit is saved as these two numbers.
 pub fn Quest.new(seed: Int, solved: Count) -> Quest {
   var luck = random.new(seed)
-  loop {
+  for _ in 0..1000 {
     if draw_chain(edit luck) is some(riddles) { return Quest { riddles, solved } }
   }
+
+  panic("the chapel has too few alignments to make a chain")
 }
 
 // Picks a riddle for each figure in turn, and gives up if two of them want the same stone.
