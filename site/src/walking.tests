@@ -40,9 +40,9 @@ test "a click on the floor walks her there" {
 test "a drag turns her head, and isn't taken for a click" {
   tab = enter()
   before = tab.attribute(css(".sight"), "transform")
-  tab.point_at("Inside the chapel", 400.0, 600.0)
+  tab.point_at("Inside the chapel", 200.0, 600.0)
   tab.pointer_down()
-  tab.point_at("Inside the chapel", 600.0, 600.0)
+  tab.point_at("Inside the chapel", 400.0, 600.0)
   tab.pointer_up()
   wait(1s)
   expect tab.attribute(css(".sight"), "transform") != before
