@@ -1,9 +1,15 @@
+import time
 import ./alignment { Alignment }
 import ./calendar { Time }
+import ./guidance
 import ./stones { Stone }
 
 fn riddle(figure: Figure, stone: Stone, day: Int, minute: Int) -> Riddle {
   Riddle.checked(Alignment { figure, stone, time: Time { day, minute } }) else panic("obstructed")
+}
+
+fn all_riddles() -> List<Riddle> {
+  alignment.survey().filter_map(found => Riddle.checked(found))
 }
 
 test "the first verse gives the feast and the hour" {
@@ -26,7 +32,7 @@ test "later verses give less" {
 }
 
 test "every verse names its own figure and stone, and no other" {
-  for posed in alignment.survey().filter_map(found => Riddle.checked(found)) {
+  for posed in all_riddles() {
     words = verse(posed).join(" ")
     expect Figure.all.filter(figure => words.contains(figure.name)) == [posed.figure]
     expect Stone.all.filter(stone => words.contains(stone.title())) == [posed.stone]
@@ -37,3 +43,112 @@ expect bell_words(9 * 60 + 29) == "about Terce"
 expect bell_words(9 * 60 + 30) == "an hour past Terce"
 expect bell_words(10 * 60 + 30) == "an hour before Sext"
 expect bell_words(23 * 60 + 45) == "about Matins"
+
+// What follows reads the words back as a visitor would, with a calendar and bells of her own.
+const months: List<(Text, Text)> = [
+  ("January", "winter"), ("February", "winter"), ("March", "spring"), ("April", "spring"),
+  ("May", "spring"), ("June", "summer"), ("July", "summer"), ("August", "summer"),
+  ("September", "autumn"), ("October", "autumn"), ("November", "autumn"), ("December", "winter"),
+]
+
+table date_of(feast: Str) -> Str? {
+  "Hilarymas"        => "13 January"
+  "Candlemas"        => "2 February"
+  "St David’s Day"   => "1 March"
+  "Lady Day"         => "25 March"
+  "St George’s Day"  => "23 April"
+  "St Dunstan’s Day" => "19 May"
+  "Midsummer Day"    => "24 June"
+  "Lammas"           => "1 August"
+  "St Giles’s Day"   => "1 September"
+  "Michaelmas"       => "29 September"
+  "All Hallows"      => "1 November"
+  "Midwinter Day"    => "21 December"
+  else               => none
+}
+
+table hour_of(bell: Str) -> Int? {
+  "Matins"   => 0
+  "Lauds"    => 3
+  "Prime"    => 6
+  "Terce"    => 9
+  "Sext"     => 12
+  "Nones"    => 15
+  "Vespers"  => 18
+  "Compline" => 21
+  else       => none
+}
+
+data Names { date: Text, month: Text, season: Text }
+
+fn names_of(day: Day) -> Names {
+  date = time.Date.parse("2027-01-01")?.plus_days(day) else panic("it's a real date")
+  (month, season) = months[date.month - 1]
+  Names { date: "{date.day} {month}", month, season }
+}
+
+fn fits_day(words: Str, day: Day) -> Bool {
+  names = names_of(day)
+  words == "In {names.month}"
+    or words == "On a day in {names.season}"
+    or date_of(words.strip_prefix("On ") else "") == names.date
+}
+
+fn fits_minute(words: Str, minute: Minute) -> Bool {
+  (bell, hours_later) = match words.split(' ').list() {
+    ["as", "the", "sun", "climbs"] => return minute < 12 * 60
+    ["as", "the", "sun", "sinks"] => return minute > 12 * 60
+    ["with", "the", "sun", "at", "its", "height"] => ("Sext", 0)
+    ["about", name] => (name, 0)
+    ["an", "hour", "past", name] => (name, 1)
+    ["an", "hour", "before", name] => (name, -1)
+    else => return false
+  }
+
+  hour = hour_of(bell) else return false
+  late_by = (minute - (hour + hours_later) * 60).floor_mod(24 * 60)
+  min(late_by, 24 * 60 - late_by) <= 30
+}
+
+fn clues_in(posed: Riddle) -> (Text, Text) {
+  opening = verse(posed)[0]
+  [day, hour, ""] = opening.split(',').list() else panic("a verse opens with two clues")
+  (day, hour.trim())
+}
+
+test "every verse tells the truth about its day and its hour" {
+  posed = each(all_riddles())
+  (day, hour) = clues_in(posed)
+  expect fits_day(day, posed.time.day)
+  expect fits_minute(hour, posed.time.minute)
+}
+
+test "every gloss explains just the feast and the bell that its verse names" {
+  posed = each(all_riddles())
+  (day, hour) = clues_in(posed)
+  (feast, bell) = (day.strip_prefix("On ") else "", hour.cut_last(' ').1 else "")
+  var notes = List<Text>()
+  if date_of(feast) is some(date) { notes.push("{feast} is {date}.") }
+  if hour_of(bell) is some(rung) { notes.push("{bell} is rung at {rung}:00.") }
+  expect gloss(posed) == notes.join(" ")
+}
+
+test "every riddle's nudges give its own day and hour" {
+  posed = each(all_riddles())
+  (date, minute) = (names_of(posed.time.day).date, posed.time.minute)
+  expect guidance.advice(posed, some(:day)) == "The builder’s day is {date}."
+  expect guidance.advice(posed, some(:hour))
+    == "The builder’s day is {date}, at {minute / 60}:{(minute % 60).zero_pad(2)}."
+}
+
+// Moving a stone can make a riddle of a time that none has today.
+test "each kind of clue is true on every day, and at every minute" {
+  for feast in Feast.all { expect fits_day(day_words(:feast, feast.day), feast.day) }
+  for day in 0..365 {
+    expect fits_day(day_words(:month, day), day) and fits_day(day_words(:season, day), day)
+  }
+
+  for minute in 0..24 * 60 {
+    expect HourClue.all.all(clue => fits_minute(hour_words(clue, minute), minute))
+  }
+}
