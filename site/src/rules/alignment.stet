@@ -6,6 +6,7 @@ import ./light { Beam, Landing }
 import ./stones { Stone }
 import ./sun
 import ./windows
+import ./polygon
 
 // A riddle never needs a sun that's so low, or so slanting, that the figure is dim or smeared.
 const least_altitude = 5.0
@@ -40,6 +41,11 @@ pub data Alignment { figure: Figure, stone: Stone, time: Time }
 // Only this file can make a riddle, so there's none anywhere that hasn't been checked.
 pub type Riddle { pub readonly figure: Figure, pub readonly stone: Stone, pub readonly time: Time }
   claim is_unobstructed(@figure, @stone, @time)
+  // These hold the check itself to account, so that it can't stop looking at the stone or the ivy.
+  claim stone_under(@figure, @time) == @stone
+  claim every leaf in ivy.vine_on(@figure).leaves_on(@time.day) {
+    polygon.overlap(leaf, glass.figure_bounds) is none
+  }
 
 pub fn Riddle.checked(alignment: Alignment) -> Riddle? {
   Alignment { figure, stone, time } = alignment

@@ -1,10 +1,12 @@
-test "the ivy is bare from November to April" {
-  day = each(0, 60, 119, 304, 364)
-  expect Figure.all.all(figure => vine_on(figure).leaves_on(day).is_empty())
+// It buds on 1 May, which is day 120, and has leaves from the next day.
+test "the ivy is in leaf from May to October, and bare from November to April" {
+  day = each(0..365)
+  is_bare = day <= 120 or day >= 304
+  expect Figure.all.all(figure => vine_on(figure).leaves_on(day).is_empty() == is_bare)
 }
 
 test "in high summer it hides the fish and the hare, and touches no other figure" {
-  day = each(160, 200, 262)
+  day = each(160..=262)
   expect Figure.all.filter(figure => hides(figure, day)) == [:fish, :hare]
   expect Figure.all.filter(figure => not is_clear_of(figure, day)) == [:fish, :hare]
 }

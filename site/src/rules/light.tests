@@ -78,3 +78,32 @@ test "the pools agree with rays that are followed one at a time" (time: Time) {
     }
   }
 }
+
+test "a leaf over its heart stops a figure, though most of its outline is still clear" {
+  (figure, day) = each((Figure.fish, 132), (Figure.hare, 138))  // 13 and 19 May
+  (leaves, outline) = (ivy.vine_on(figure).leaves_on(day), figure.outline())
+  expect outline.count(corner => ivy.is_under(leaves, corner)) * 2 <= outline.size
+  expect fate(figure, at(day, 12, 0)) == :behind_ivy
+  expect fate(figure, at(day - 1, 12, 0)) is :lands(_)
+}
+
+// Stones open by `fate`, and the picture is made from the pools, so the two have to agree.
+test "on every day, a figure is said to land just when its color is painted there" {
+  set_time_limit(120s)
+  opening = each(windows.openings)
+  figure = opening.figure else return
+  hour = match figure {
+    :moon => 5
+    :crown => 9
+    :star => 15
+    else => 12
+  }
+
+  for day in 0..365 {
+    time = at(day, hour, 7)
+    beam = beam_through(opening.plane, time) else continue
+    hit = chapel.first_hit(opening.plane.origin, beam.travel) else panic("the room is closed")
+    is_painted = painted_at(pools_from(opening, time), hit.at) == figure.tint
+    expect fate(figure, time) == if is_painted { Fate.lands(hit) } else { :behind_ivy }
+  }
+}

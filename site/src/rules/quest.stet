@@ -4,6 +4,8 @@ import ./alignment { Alignment, Riddle, stone_under }
 import ./calendar { Time }
 import ./glass { Figure }
 import ./ivy
+import ./polygon
+import ./space { spot }
 import ./stones { Stone }
 import ./sun
 import ./visitor { Visitor }
@@ -111,6 +113,13 @@ pub fn Quest.witness(edit self, time: Time, visitor: Visitor) -> Stone? {
 
   claim if old @current() is some(riddle) {
     if not sun.is_up(time) or ivy.hides(riddle.figure, time.day) { result is none }
+  }
+
+  // Whatever `hides` takes to be hidden, a stone never opens with a leaf over the figure's heart.
+  claim if old @current() is some(riddle) and result is not none {
+    every leaf in ivy.vine_on(riddle.figure).leaves_on(time.day) {
+      not polygon.contains(leaf, spot(0.0, 0.0))
+    }
   }
 
   if not @is_witnessed(time, visitor) { return none }
