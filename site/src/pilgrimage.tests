@@ -46,6 +46,16 @@ test "light that only sweeps across the stone opens nothing" {
   expect open_stones(tab) == 0
 }
 
+test "the light has to rest for about a second and a half" {
+  set_time_limit(120s)
+  tab = at_the_second_step()
+  set_dials(tab, 83, 14, 55)
+  wait(1400ms)
+  expect open_stones(tab) == 0
+  wait(150ms)
+  expect open_stones(tab) == 1
+}
+
 test "passing hours stop for an alignment that she's watching" {
   set_time_limit(120s)
   tab = at_the_second_step()

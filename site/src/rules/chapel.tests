@@ -33,3 +33,9 @@ test "a pillar hides what's behind it, but one can see over the fallen one" {
 }
 
 expect ground_height(spot(13.9, 0.0)) == 0.0 and ground_height(spot(15.0, 3.0)) == 0.4
+
+// The pillar's south face is at y = 1.94.
+test "a point on a face is in sight, and one just behind it isn't" {
+  expect is_in_sight(point(8.0, 0.0, 2.0), point(8.0, 1.94, 2.0))
+  expect not is_in_sight(point(8.0, 0.0, 2.0), point(8.0, 1.96, 2.0))
+}

@@ -70,6 +70,12 @@ pub fn facing(stone: Stone, from: Spot) -> Visitor {
 }
 
 pub fn Visitor.is_watching(self, stone: Stone) -> Bool {
+  // These are README.md's figures, written out so that the constants can't drift from them.
+  spec to_stone = stone.center - @eye()
+  spec is_near = to_stone.length() <= 4.5
+  spec is_facing = to_stone.normalize_or_zero().dot(@gaze()) >= 35.0.to_radians().cos()
+  claim result == (is_near and is_facing and chapel.is_in_sight(@eye(), stone.center))
+
   line = stone.center - @eye()
   line.length() <= witness_range
     and line.normalize_or_zero().dot(@gaze()) >= witness_cone

@@ -16,6 +16,25 @@ test "she watches a stone only from near by, facing it, with nothing between" {
   expect not facing(:middle_pillar, spot(8.0, 4.0)).is_watching(:middle_pillar)
 }
 
+// The stone is in the floor at (7, -0.1), and her eyes are 1.85 m up. So they're 4.5 m from it when
+// her feet are 4.102 m away.
+test "she can watch from 4.5 m, and no farther" {
+  expect facing(:floor_middle, spot(11.10, -0.1)).is_watching(:floor_middle)
+  expect not facing(:floor_middle, spot(11.11, -0.1)).is_watching(:floor_middle)
+}
+
+test "she can watch while looking up to 35 degrees away, and no more" {
+  degrees = each(-35.1, -34.9, 34.9, 35.1)
+  var turned = facing(:floor_middle, spot(10.0, -0.1))
+  turned.turn(0.0, degrees.to_radians())
+  expect turned.is_watching(:floor_middle) == (degrees.abs() < 35.0)
+}
+
+test "she can't watch a stone that another part of the chapel hides" {
+  expect facing(:floor_north, spot(7.0, 1.0)).is_watching(:floor_north)
+  expect not facing(:floor_north, spot(6.5, 2.9)).is_watching(:floor_north)
+}
+
 test "her eyes rise with the steps" {
   (x, height) = each((13.0, 1.85), (14.0, 1.95), (16.5, 2.45))
   expect Visitor { ..on_arrival, at: spot(x, 0.0) }.eye().z.is_near(height, 1e-9)
