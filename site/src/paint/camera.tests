@@ -1,5 +1,4 @@
-const looking_east =
-  Camera(Visitor { at: spot(2.0, 0.0), yaw: 0.0, pitch: 0.0 }, spot(500.0, 500.0))
+const looking_east = Camera(Visitor(spot(2.0, 0.0)), spot(500.0, 500.0))
 
 test "to someone who looks east, north is on the left and the floor is below" {
   pixel = looking_east.pixel(point(12.0, 1.0, 0.85)) else panic("it's ahead")

@@ -11,11 +11,11 @@ const spacing = 0.5
 const footholds: List<Spot> =
   List.filled_by(37 * 21, i => { spot(F64(i % 37), F64(i / 37 - 10)) * spacing }).filter(can_stand)
 
-// A walk that's under way. She keeps her eyes on `focus`, if there is one.
-pub type Walk { waypoints: List<Spot>, focus: Point? }
+// A walk that has got as far as `at`. She keeps her eyes on `focus`, if there is one.
+pub type Walk { at: Spot, waypoints: List<Spot>, focus: Point? }
 
 pub fn to_spot(from: Spot, goal: Spot) -> Walk {
-  Walk { waypoints: path(from, goal, _ => true), focus: none }
+  Walk { at: from, waypoints: path(from, goal, _ => true), focus: none }
 }
 
 // She stands far enough back to see the light coming. A figure on the ground is the right way up
@@ -24,22 +24,26 @@ pub fn to_stone(from: Spot, stone: Stone) -> Walk {
   offset = if stone.facing.z > 0.0 { spot(-2.2, -0.8) } else { stone.facing.xy() * 2.9 }
   waypoints =
     path(from, stone.center.xy() + offset, at => visitor.facing(stone, at).is_watching(stone))
-  Walk { waypoints, focus: stone.center }
+  Walk { at: from, waypoints, focus: stone.center }
 }
 
 // Moves the visitor on, and returns false once she has arrived and is still.
 pub fn Walk.advance(edit self, edit visitor: Visitor, seconds: F64) -> Bool {
   var stride = meters_a_second * seconds
   while @waypoints.first() is some(next) {
-    gap = (next - visitor.at).length()
+    gap = (next - @at).length()
     if gap > stride {
-      visitor.at = visitor.at.mix(next, stride / gap)
+      @at = @at.mix(next, stride / gap)
       break
     }
 
-    visitor.at = @waypoints.remove(0)
+    @at = @waypoints.remove(0)
     stride -= gap
   }
+
+  // A line can shave a corner between two of the spots that `is_clear` tried. Then she waits for
+  // the few centimeters that the walk takes to pass it.
+  visitor.move_to(@at)
 
   focus = @focus else return not @waypoints.is_empty()
   visitor.turn_toward(focus, 1.0 - (-5.0 * seconds).exp())

@@ -3,6 +3,8 @@ import ./chapel
 fn follow(take walk: Walk, edit walker: Visitor) {
   var frames = 0
   while walk.advance(edit walker, 0.05) {
+    // She can't follow a walk through stone, so one that went there would leave her far behind.
+    expect (walk.at - walker.at).length() < 0.25
     frames += 1
     expect frames < 200
     expect chapel.blocks.all(block => {
@@ -17,8 +19,9 @@ test "from anywhere, a walk to a stone goes round things and ends watching it" (
   stone: Stone,
 ) {
   set_time_limit(120s)
-  var walker = Visitor { at: spot(0.4 + F64(x) / 14.9, F64(y) / 27.9), yaw: 0.0, pitch: 0.0 }
-  if not can_stand(walker.at) { return }
+  start = spot(0.4 + F64(x) / 14.9, F64(y) / 27.9)
+  if not can_stand(start) { return }
+  var walker = Visitor(start)
   follow(to_stone(walker.at, stone), edit walker)
   expect walker.is_watching(stone)
 }
@@ -34,4 +37,21 @@ test "a walk into a pillar ends beside it" {
   var walker = visitor.on_arrival
   follow(to_spot(walker.at, spot(8.0, 2.4)), edit walker)
   expect 1.0 < (walker.at - spot(8.0, 2.4)).length() < 1.5
+}
+
+test "a walk that shaves a pillar's corner neither takes her with it nor leaves her stuck" {
+  var walker = Visitor(spot(6.8, 1.86)), walk = to_spot(walker.at, spot(7.5, 1.0)), waits = 0
+  while walk.advance(edit walker, 0.002) {
+    if not can_stand(walk.at) { waits += 1 }
+    expect can_stand(walker.at) and (walk.at - walker.at).length() < 0.1
+  }
+
+  expect waits > 0 and walker.at == spot(7.5, 1.0)
+}
+
+test "a walk to a spot where there's room ends on that spot" (from: u16, to: u16) {
+  (start, goal) = (footholds[from % footholds.size], footholds[to % footholds.size])
+  var walker = Visitor(start)
+  follow(to_spot(start, goal), edit walker)
+  expect walker.at == goal
 }

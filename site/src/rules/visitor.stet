@@ -14,9 +14,17 @@ const witness_range = 4.5
 const witness_cone = 35.0.to_radians().cos()
 
 // `yaw` is counted from the east toward the north, and `pitch` up from level.
-pub data Visitor { at: Spot, yaw: F64, pitch: F64 }
+pub type Visitor { pub readonly at: Spot, pub readonly yaw: F64, pub readonly pitch: F64 }
+  // Only this file can move her, so this holds for the keys, a click and any way that's added.
+  claim can_stand(@at)
 
-pub const on_arrival = Visitor { at: spot(7.3, 1.3), yaw: -0.6, pitch: 0.05 }
+pub fn Visitor.new(at: Spot, yaw: F64 = 0.0, pitch: F64 = 0.0) -> Visitor {
+  require can_stand(at)
+
+  Visitor { at, yaw, pitch }
+}
+
+pub const on_arrival = Visitor(spot(7.3, 1.3), yaw: -0.6, pitch: 0.05)
 
 const obstacles: List<Solid> = chapel.blocks
   .filter(block => block.part != :steps and block.solid.low.z < eye_height)
@@ -39,15 +47,22 @@ pub fn Visitor.gaze(self) -> Point {
   point(level.x, level.y, @pitch.sin())
 }
 
+// Returns false, and leaves her where she was, if there's no room to stand there.
+pub fn Visitor.move_to(edit self, to: Spot) -> ignorable Bool {
+  claim result == can_stand(to)
+  claim identical(@at, if result { to } else { old @at })
+
+  if not can_stand(to) { return false }
+  @at = to
+  true
+}
+
 // Takes a short step, or slides along whatever is in the way.
 pub fn Visitor.step(edit self, by: Spot) {
   claim identical(@at, old @at) or can_stand(@at)
 
   for to in [@at + by, @at + spot(by.x, 0.0), @at + spot(0.0, by.y)] {
-    if can_stand(to) {
-      @at = to
-      return
-    }
+    if @move_to(to) { return }
   }
 }
 
@@ -64,7 +79,7 @@ pub fn Visitor.turn_toward(edit self, target: Point, share: F64) {
 }
 
 pub fn facing(stone: Stone, from: Spot) -> Visitor {
-  var visitor = Visitor { at: from, yaw: 0.0, pitch: 0.0 }
+  var visitor = Visitor(from)
   visitor.turn_toward(stone.center, 1.0)
   visitor
 }
