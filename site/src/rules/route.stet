@@ -8,6 +8,9 @@ const meters_a_second = 4.2
 // Routes are searched for on a grid of spots that are this far apart.
 const spacing = 0.5
 
+// The keys can take her into a gap that's too narrow to have any of those spots in it.
+const longest_first_leg = 3.0 * spacing
+
 const footholds: List<Spot> =
   List.filled_by(37 * 21, i => { spot(F64(i % 37), F64(i / 37 - 10)) * spacing }).filter(can_stand)
 
@@ -74,11 +77,9 @@ fn flood(from: Spot) -> List<Reached> {
   var is_reached = List.filled(footholds.size, false), next = 0
   while next < reached.size {
     here = reached[next].at
+    longest = if next == 0 { longest_first_leg } else { 1.5 * spacing }
     for i, at in footholds {
-      if is_reached[i] or (at - here).length() > 1.5 * spacing or not is_clear(here, at) {
-        continue
-      }
-
+      if is_reached[i] or (at - here).length() > longest or not is_clear(here, at) { continue }
       is_reached[i] = true
       reached.push(Reached { at, previous: next })
     }

@@ -55,3 +55,36 @@ test "a walk to a spot where there's room ends on that spot" (from: u16, to: u16
   follow(to_spot(start, goal), edit walker)
   expect walker.at == goal
 }
+
+test "a click gets her out of the gap between the font and its pillar" {
+  var walker = Visitor(spot(2.8, 1.5))
+  for _ in 0..12 { walker.step(spot(0.0, 0.1)) }
+  expect (walker.at - spot(2.8, 2.7)).length() < 1e-9
+  follow(to_stone(walker.at, :altar), edit walker)
+  expect walker.is_watching(:altar)
+}
+
+// Every spot that steps of 5 cm by the keys can bring her to.
+fn within_reach_of_keys() -> List<Spot> {
+  var cells: List<(Int, Int)> = [(0, 0)], seen = Set.of(cells), found = List<Spot>()
+  while cells.pop() is some((x, y)) {
+    at = visitor.on_arrival.at + spot(F64(x), F64(y)) * 0.05
+    if not can_stand(at) { continue }
+    found.push(at)
+    for next in [(x + 1, y), (x - 1, y), (x, y + 1), (x, y - 1)] {
+      if seen.add(next) { cells.push(next) }
+    }
+  }
+
+  found
+}
+
+test "wherever the keys take her, there's a way onto the grid, and the grid is all joined up" {
+  set_time_limit(120s)
+  expect flood(visitor.on_arrival.at).size == 1 + footholds.size
+  stranded = within_reach_of_keys().filter(from => {
+    not footholds.any(at => (at - from).length() <= longest_first_leg and is_clear(from, at))
+  })
+
+  expect stranded == []
+}
