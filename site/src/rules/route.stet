@@ -21,13 +21,16 @@ pub fn to_spot(from: Spot, goal: Spot) -> Walk {
   Walk { at: from, waypoints: path(from, goal, _ => true), focus: none }
 }
 
+pub fn to_stone(from: Spot, stone: Stone) -> Walk {
+  waypoints = path(from, viewpoint(stone), at => visitor.facing(stone, at).has_good_view(stone))
+  Walk { at: from, waypoints, focus: stone.center }
+}
+
 // She stands far enough back to see the light coming. A figure on the ground is the right way up
 // from its window's side, and most of the light comes from the south and west.
-pub fn to_stone(from: Spot, stone: Stone) -> Walk {
+fn viewpoint(stone: Stone) -> Spot {
   offset = if stone.facing.z > 0.0 { spot(-2.2, -0.8) } else { stone.facing.xy() * 2.9 }
-  waypoints =
-    path(from, stone.center.xy() + offset, at => visitor.facing(stone, at).is_watching(stone))
-  Walk { at: from, waypoints, focus: stone.center }
+  stone.center.xy() + offset
 }
 
 // Moves the visitor on, and returns false once she has arrived and is still.

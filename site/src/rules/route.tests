@@ -1,4 +1,6 @@
+import ../paint/camera { Camera }
 import ./chapel
+import ./polygon
 
 fn follow(take walk: Walk, edit walker: Visitor) {
   var frames = 0
@@ -13,7 +15,25 @@ fn follow(take walk: Walk, edit walker: Visitor) {
   }
 }
 
-test "from anywhere, a walk to a stone goes round things and ends watching it" (
+// The points of a square grid, from -1 to 1.
+const grid: List<Spot> = List.filled_by(121, i => spot(F64(i % 11 - 5), F64(i / 11 - 5)) / 5.0)
+
+// She's watching the stone, and all of it is in the picture and in sight. Things that stand nearer
+// than it may frame it, but take up no more than a quarter of a square picture.
+fn expect_good_view(walker: Visitor, stone: Stone) {
+  expect walker.is_watching(stone)
+  (lens, screen) = (Camera(walker, spot(2.0, 2.0)), polygon.rectangle(0.0, 0.0, 2.0, 2.0))
+  for at in stone.plane().place(grid.map(share => share.times(stone.extent()))) {
+    expect chapel.is_in_sight(lens.eye, at)
+    expect lens.pixel(at) is some(pixel) and polygon.contains(screen, pixel)
+  }
+
+  seen = grid.filter_map(at => chapel.first_hit(lens.eye, lens.ray_through(at * 0.91 + 1.0)))
+  nearer = seen.filter(hit => hit.distance < (stone.center - lens.eye).length())
+  expect nearer.count(hit => not [stone.part, :floor, :steps].has(hit.part)) <= grid.size / 4
+}
+
+test "from anywhere, a walk to a stone goes round things and ends with a good view" (
   x: u8,
   y: i8,
   stone: Stone,
@@ -23,14 +43,27 @@ test "from anywhere, a walk to a stone goes round things and ends watching it" (
   if not can_stand(start) { return }
   var walker = Visitor(start)
   follow(to_stone(walker.at, stone), edit walker)
-  expect walker.is_watching(stone)
+  expect_good_view(walker, stone)
 }
 
-test "every stone can be watched by walking from where she starts" {
+test "every stone can be seen whole by walking from where she starts" {
   stone = each(Stone.all)
   var walker = visitor.on_arrival
   follow(to_stone(walker.at, stone), edit walker)
-  expect walker.is_watching(stone)
+  expect_good_view(walker, stone)
+}
+
+// She stays where she is if that will do, and no foothold is better placed.
+test "a walk that starts close to a stone ends with a good view too" {
+  set_time_limit(120s)
+  stone = each(Stone.all)
+  for offset in grid {
+    start = viewpoint(stone) + offset * 0.8
+    if not can_stand(start) { continue }
+    var walker = Visitor(start)
+    follow(to_stone(start, stone), edit walker)
+    expect_good_view(walker, stone)
+  }
 }
 
 test "a walk into a pillar ends beside it" {

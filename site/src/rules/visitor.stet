@@ -96,3 +96,17 @@ pub fn Visitor.is_watching(self, stone: Stone) -> Bool {
     and line.normalize_or_zero().dot(@gaze()) >= witness_cone
     and chapel.is_in_sight(@eye(), stone.center)
 }
+
+// Whether she's watching the stone, nothing hides any corner of it, and nothing looms beside it.
+pub fn Visitor.has_good_view(self, stone: Stone) -> Bool {
+  @is_watching(stone)
+    and stone.plane().place(stone.outline()).all(corner => chapel.is_in_sight(@eye(), corner))
+    and not [-0.6, -0.3, 0.3, 0.6].any(left => @is_crowded(stone, left))
+}
+
+// Whether, with her head turned, she'd face something that stands nearer than the stone.
+fn Visitor.is_crowded(self, stone: Stone, left: F64) -> Bool {
+  hit = chapel.first_hit(@eye(), Visitor { ..self, yaw: @yaw + left }.gaze()) else return false
+  is_ground = hit.part is :floor | :steps
+  not is_ground and hit.part != stone.part and hit.distance < (stone.center - @eye()).length()
+}
