@@ -1,8 +1,9 @@
 import math { tau }
 import test_tabs { BrowserTab, TestColor, css, open_blank_tab, wait }
 import ./paint/camera { Camera }
-import ./rules/space { Point, Spot, spot }
-import ./rules/visitor { Visitor }
+import ./rules/chapel
+import ./rules/space { Point, Spot, point, spot }
+import ./rules/visitor { Visitor, on_arrival }
 
 // Every frame has to be painted, so the tests make do with few and small ones.
 pub fn enter(is_still: Bool = true) -> BrowserTab {
@@ -17,9 +18,13 @@ pub fn enter(is_still: Bool = true) -> BrowserTab {
 
 pub fn settle() { wait(400ms) }
 
-pub fn pixel_of(tab: BrowserTab, visitor: Visitor, at: Point) -> Spot {
+pub fn lens_of(tab: BrowserTab, visitor: Visitor) -> Camera {
   box = tab.bounding_box(css("canvas.chapel"))
-  Camera(visitor, spot(box.width, box.height)).pixel(at) else panic("that's behind her")
+  Camera(visitor, spot(box.width, box.height))
+}
+
+pub fn pixel_of(tab: BrowserTab, visitor: Visitor, at: Point) -> Spot {
+  lens_of(tab, visitor).pixel(at) else panic("that's behind her")
 }
 
 // The color that the canvas shows for a point in the chapel, if she's where the test thinks she is.
@@ -55,3 +60,40 @@ pub fn set_dials(tab: BrowserTab, day: Int, hour: Int, minute: Int) {
 pub fn caption(tab: BrowserTab) -> Text { tab.texts(css(".caption")).join("") }
 pub fn verse(tab: BrowserTab) -> Text { tab.texts(css(".inscription .verse p")).join(" ") }
 pub fn open_stones(tab: BrowserTab) -> Int { tab.count(css(".stone.open")) }
+
+// Drags the picture until she faces a point, and keeps `walker` in step with the page.
+fn turn_to(tab: BrowserTab, edit walker: Visitor, target: Point) {
+  var turned = copy walker
+  turned.turn_toward(target, 1.0)
+  left = (turned.yaw - walker.yaw + tau / 2.0).floor_mod(tau) - tau / 2.0
+  lens = lens_of(tab, walker)
+  pull = (spot(left, turned.pitch - walker.pitch) * lens.focal_length).map(side => side.round())
+
+  // A wide turn takes several drags, since each has to fit in the picture.
+  count = (pull.length() / 200.0).ceil().to_int_clamped(1, 20)
+  (from, by) = (spot(250.0, 300.0), (pull / F64(count)).map(side => side.round()))
+  for _ in 0..count {
+    tab.point_at("Inside the chapel", from.x, from.y)
+    tab.pointer_down()
+    tab.point_at("Inside the chapel", from.x + by.x, from.y + by.y)
+    tab.pointer_up()
+    walker.turn(by.x / lens.focal_length, by.y / lens.focal_length)
+  }
+}
+
+// Clicks a spot of the floor that shows from where she arrives, and then turns her to a point.
+pub fn stand(tab: BrowserTab, at: Spot, target: Point) -> Visitor {
+  var walker = copy on_arrival
+  floor = point(at.x, at.y, chapel.ground_height(at))
+  turn_to(tab, edit walker, floor)
+  pixel = pixel_of(tab, walker, floor)
+  tab.point_at("Inside the chapel", pixel.x, pixel.y)
+  tab.pointer_down()
+  tab.pointer_up()
+  wait(3s)
+  walker.move_to(at)
+  expect on_plan(tab, ".you") == at
+  turn_to(tab, edit walker, target)
+  settle()
+  walker
+}

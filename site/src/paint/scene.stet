@@ -108,18 +108,24 @@ fn draw_wear(brush: Brush, tile: Tile, sky: Sky) {
 
 // Positions in `chapel.blocks`, ordered so that no block hides one that comes after it.
 fn back_to_front(eye: Point) -> List<Int> {
-  List.filled_by(chapel.blocks.size, i => i).sorted_by(i => nearness(chapel.blocks[i], eye))
+  ranks = chapel.blocks.map(block => nearness(block, eye))
+  List.filled_by(ranks.size, i => i).sorted_by(i => ranks[i])
 }
 
 // The steps are under everything else and the arches over it, so neither can hide the rest. Blocks
 // that are stacked tie on distance, and then the one that's level with the eye comes last.
-fn nearness(block: Block, eye: Point) -> (Int, Int, Int) {
+// Within an arch, a stone can only hide those that are more joints away from the eye than it is.
+fn nearness(block: Block, eye: Point) -> (Int, Int, Int, Int) {
   solid = block.solid
   above_or_below = max(solid.low.z - eye.z, eye.z - solid.high.z)
   match block.part {
-    :steps => (0, 0, -millimeters(above_or_below))
-    :arch => (1, -millimeters((solid.center - eye).length()), 0)
-    else => (2, -millimeters((solid.center - eye).xy().length()), -millimeters(above_or_below))
+    :steps => (0, 0, -millimeters(above_or_below), 0)
+    :arch => {
+      offset = solid.center - eye
+      joints = chapel.joints_between(solid.center, eye)
+      (1, -millimeters(offset.x.abs()), -joints, -millimeters(offset.length()))
+    }
+    else => (2, -millimeters((solid.center - eye).xy().length()), -millimeters(above_or_below), 0)
   }
 }
 

@@ -97,6 +97,8 @@ const pillar_base: List<(F64, F64)> = [(0.0, 0.62), (0.3, 0.62), (0.5, pillar_ra
 const stump = pillar_base + [(1.25, pillar_radius)]
 const whole_pillar = pillar_base + [(4.4, pillar_radius), (4.8, 0.64), (pillar_height, 0.64)]
 const voussoirs = 7
+const intrados = 3.7  // The radius of an arch's inner curve.
+const extrados = 4.3  // And of its outer one.
 
 // Three arches cross the nave. The southeast pillar has fallen, and taken most of its arch with it.
 fn arcade() -> List<Block> {
@@ -123,7 +125,7 @@ fn overhead(shape: [Spot], x: F64) -> Block {
 }
 
 fn voussoir(x: F64, side: F64, index: Int) -> Block {
-  corners = [(3.7, index), (4.3, index), (4.3, index + 1), (3.7, index + 1)]
+  corners = [(intrados, index), (extrados, index), (extrados, index + 1), (intrados, index + 1)]
   overhead(corners.map(((radius, joint)) => on_arch(side, radius, joint)), x)
 }
 
@@ -132,6 +134,19 @@ fn on_arch(side: F64, radius: F64, joint: Int) -> Spot {
   offset = 1.6
   along = heading((offset / radius).acos() * F64(joint) / F64(voussoirs)) * radius
   spot((along.x - offset) * side, pillar_height + along.y)
+}
+
+// The ends of each joint in an arch, in the nave's cross section.
+const arch_joints: List<(Spot, Spot)> = [1.0, -1.0].flat_map(side => {
+  List.filled_by(voussoirs, i => (on_arch(side, intrados, i + 1), on_arch(side, extrados, i + 1)))
+})
+
+// How many of an arch's joints would pass between two points, if they ran on without end.
+pub fn joints_between(a: Point, b: Point) -> Int {
+  arch_joints.count(((inner, outer)) => {
+    joint = outer - inner
+    (joint.cross(spot(a.y, a.z) - inner) > 0.0) != (joint.cross(spot(b.y, b.z) - inner) > 0.0)
+  })
 }
 
 fn furniture() -> List<Block> {
