@@ -165,3 +165,16 @@ test "the picture has sunlight just where rays find it, and none through stone" 
   expect wrong == []
   expect lit >= 5 and hiding >= 5  // Otherwise this view no longer tests anything.
 }
+
+test "the thread of light round a watched stone doesn't show through a pillar" {
+  set_time_limit(120s)
+  tab = enter()
+  tab.store(:local, "progress", `{"seed":5,"solved":1}`)  // This asks for the fish on the wave.
+  walker = stand(tab, spot(2.5, -2.0), Stone.floor_southwest.center)
+  (hidden, showing) = (point(5.3, -2.08, 0.0), point(6.08, -1.5, 0.0))
+  expect not chapel.is_in_sight(walker.eye(), hidden)
+  set_dials(tab, 112, 11, 42)
+  wait(1200ms)
+  expect color_seen(tab, walker, showing).g > 170
+  expect is_shade(color_seen(tab, walker, hidden))
+}

@@ -1,6 +1,7 @@
 // Draws the marked stones, and the gilded niches behind those that have opened.
 import browser
-import ../rules/space { Plane, spot }
+import ../rules/chapel
+import ../rules/space { Plane, Point, spot }
 import ../rules/stones { Stone }
 import ./brush { Brush }
 import ./colors { Color, css, hex }
@@ -72,8 +73,22 @@ pub fn draw_vigil(brush: Brush, vigil: Vigil) {
   for side, from in corners {
     share = min(vigil.progress * 4.0 - F64(side), 1.0)
     if share <= 0.0 { return }
-    brush.trace_line([from, from.mix(corners[(side + 1) % 4], share)])
-    brush.stroke("#ffc85040", 0.07, vigil.stone.center)
-    brush.stroke("#fff0c0", 0.02, vigil.stone.center)
+    to = from.mix(corners[(side + 1) % 4], share)
+    for stretch in stretches_in_sight(brush.camera.eye, from, to) {
+      brush.trace_line(stretch)
+      brush.stroke("#ffc85040", 0.07, vigil.stone.center)
+      brush.stroke("#fff0c0", 0.02, vigil.stone.center)
+    }
   }
+}
+
+// The thread is drawn over everything else, so it has to leave out what stone hides.
+fn stretches_in_sight(eye: Point, from: Point, to: Point) -> List<List<Point>> {
+  var stretches: List<List<Point>> = [[]]
+  for i in 0..=16 {
+    at = from.mix(to, F64(i) / 16.0)
+    if chapel.is_in_sight(eye, at) { stretches[stretches.size - 1].push(at) } else { stretches.push([]) }
+  }
+
+  stretches.filter(stretch => stretch.size > 1)
 }
