@@ -1,6 +1,6 @@
 import ./chapel
 import ./polygon
-import ./space { spot }
+import ./space { Spot, spot }
 
 const lady_day_afternoon = Time { day: 83, minute: 14 * 60 + 55 }
 
@@ -38,6 +38,12 @@ test "in every riddle, single rays from all over the figure get through" {
       start = windows.plane_of(riddle.figure).point_at(ray)
       hit = chapel.first_hit(start, -sun.direction(riddle.time)) else panic("the room is closed")
       expect hit.part == riddle.stone.part or riddle.stone.plane().height_of(hit.at) < 0.0
+
+      // The check lets off all of the stone's own part, so see that no lid or ledge is in the way.
+      // The altar's top does clip the bird, but no chain asks for that, since she's kept to the
+      // steps.
+      if riddle.figure == :bird and riddle.stone == :altar { continue }
+      expect hit.part == :steps or riddle.stone.plane().height_of(hit.at) < 1e-6
     }
   }
 }
@@ -57,4 +63,36 @@ test "every riddle's alignment lasts long enough that the dial's steps can't ski
       expect stone_under(riddle.figure, Time { ..riddle.time, minute }) == riddle.stone
     }
   }
+}
+
+// Whether a leaf or another part of the chapel stops one ray before it's level with the stone.
+fn is_stopped(ray: Spot, figure: Figure, stone: Stone, time: Time) -> Bool {
+  start = windows.plane_of(figure).point_at(ray)
+  hit = chapel.first_hit(start, -sun.direction(time)) else panic("the room is closed")
+  ivy.is_under(ivy.vine_on(figure).leaves_on(time.day), ray)
+    or (hit.part != stone.part and stone.plane().height_of(hit.at) > 1e-6)
+}
+
+// The claim on Riddle is only as good as this check, and today's riddles are few of its cases.
+test "on any day, the check refuses an alignment if a single ray of the figure is stopped" {
+  set_time_limit(120s)
+  var passed = 0, stopped = 0
+  for figure in Figure.all {
+    outline = figure.outline()
+    for stone in Stone.all {
+      nearest = sun.minute_nearest(windows.plane_of(figure).origin - stone.center)
+      for i in 0..365 * 3 {
+        time = Time { day: i / 3, minute: calendar.wrap_minute(nearest + 6 * (i % 3 - 1)) }
+        if stone_under(figure, time) != stone { continue }
+        if outline.any(ray => is_stopped(ray, figure, stone, time)) {
+          stopped += 1
+          expect not is_unobstructed(figure, stone, time)
+        } else if is_unobstructed(figure, stone, time) {
+          passed += 1
+        }
+      }
+    }
+  }
+
+  expect passed > 100 and stopped > 100
 }

@@ -11,6 +11,15 @@ test "no two stones have the same name" {
   expect Set.of(Stone.all.map(stone => stone.title())).size == Stone.all.size
 }
 
+test "a stone ends at its edges, and has no depth" {
+  stone = each(Stone.all)
+  beyond = [spot(1.01, 0.0), spot(-1.01, 0.0), spot(0.0, 1.01), spot(0.0, -1.01)]
+  beside = stone.plane().place(beyond.map(at => at.times(stone.extent())))
+  for at in beside + [stone.center + stone.facing * 0.01, stone.center - stone.facing * 0.01] {
+    expect struck_by(Hit { part: stone.part, at, distance: 1.0 }) is none
+  }
+}
+
 test "the floor just beside a stone isn't the stone" {
   expect struck_by(Hit { part: :floor, at: point(7.5, -0.1, 0.0), distance: 1.0 }) is none
 }
