@@ -5,9 +5,13 @@ import ./dials { Dials }
 import ./help { Help }
 import ./letter { Letter }
 import ./nave { Nave }
+import ./pilgrimage
 import ./plan { Plan }
 import ./riddles { Caption, Discovery, Inscription }
 import ./walking
+
+// Her progress is never thrown away unless she has just agreed to it.
+claim before pilgrimage.begin_again() { dialog.confirm returned true }
 
 view Page() {
   <main

@@ -87,7 +87,11 @@ fn stretches_in_sight(eye: Point, from: Point, to: Point) -> List<List<Point>> {
   var stretches: List<List<Point>> = [[]]
   for i in 0..=16 {
     at = from.mix(to, F64(i) / 16.0)
-    if chapel.is_in_sight(eye, at) { stretches[stretches.size - 1].push(at) } else { stretches.push([]) }
+    if chapel.is_in_sight(eye, at) {
+      stretches[stretches.size - 1].push(at)
+    } else {
+      stretches.push([])
+    }
   }
 
   stretches.filter(stretch => stretch.size > 1)

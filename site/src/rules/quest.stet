@@ -30,6 +30,8 @@ spec fn share_nothing(riddles: [Riddle]) -> Bool {
 
 // The same seed always gives the same riddles, so a visit is saved as these two numbers.
 pub fn Quest.new(seed: Int, solved: Count) -> Quest {
+  claim result.solved == solved
+
   var luck = random.new(seed)
   for _ in 0..1000 {
     if draw_chain(edit luck) is some(riddles) { return Quest { riddles, solved } }

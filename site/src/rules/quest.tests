@@ -31,3 +31,23 @@ test "different seeds give different chains" {
   chains = List.filled_by(20, seed => Quest(seed, 0).riddles.map(riddle => riddle.stone))
   expect Set.of(chains).size > 15
 }
+
+// A save holds only a seed. If this fails, returning visitors will find other stones open.
+test "a saved seed keeps its chain" {
+  expect stones_and_days(842) == [
+    (:second_step, 83), (:tomb, 32), (:floor_by_door, 83), (:east_pillar, 12), (:north_wall, 271),
+    (:floor_east, 212), (:west_wall, 138),
+  ]
+  expect stones_and_days(0) == [
+    (:third_step, 243), (:floor_middle, 83), (:west_pillar, 32), (:east_pillar, 354),
+    (:first_step, 138), (:floor_north, 212), (:east_wall, 138),
+  ]
+  expect stones_and_days(999_999_999) == [
+    (:third_step, 243), (:west_pillar, 32), (:floor_by_door, 83), (:north_wall, 12),
+    (:floor_middle, 212), (:floor_east, 212), (:east_wall, 138),
+  ]
+}
+
+fn stones_and_days(seed: Int) -> List<(Stone, Int)> {
+  Quest(seed, 0).riddles.map(riddle => (riddle.stone, Int(riddle.time.day)))
+}
