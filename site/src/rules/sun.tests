@@ -39,3 +39,32 @@ test "the hour can be read back from the sun" (time: Time) {
   expect direction(time).length().is_near(1.0, 1e-9)
   expect minute_nearest(direction(time)) == time.minute
 }
+
+// Spencer's series for the declination, which shares nothing with `declination`. It's fitted to a
+// year whose equinoxes fall about a day later, which is worth up to half a degree.
+fn by_series(day: Day) -> F64 {
+  year = tau * F64(day) / 365.0
+  0.006918
+    - 0.399912 * year.cos()
+    + 0.070257 * year.sin()
+    - 0.006758 * (2.0 * year).cos()
+    + 0.000907 * (2.0 * year).sin()
+    - 0.002697 * (3.0 * year).cos()
+    + 0.00148 * (3.0 * year).sin()
+}
+
+test "on every day, the declination agrees with another formula" {
+  day = each(0..365)
+  expect declination(day).to_degrees().is_near(by_series(day).to_degrees(), 0.5)
+}
+
+test "all day the sun keeps its distance from the pole, and goes west round it at 15° an hour" (
+  time: Time,
+) {
+  pole = point(0.0, 52.0.to_radians().cos(), 52.0.to_radians().sin())
+  (now, at_noon) = (direction(time), direction(Time { ..time, minute: 720 }))
+  expect at_noon.x == 0.0 and now.dot(pole).is_near(declination(time.day).sin(), 1e-9)
+  (from, to) = (at_noon.cross(pole), now.cross(pole))
+  turned = to.cross(from).dot(pole).atan2(to.dot(from))
+  expect (turned - (F64(time.minute - 720) / 4.0).to_radians()).cos() > 1.0 - 1e-12
+}
