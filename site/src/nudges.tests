@@ -1,7 +1,9 @@
 import test_tabs { css }
-import ./helpers { color_seen, enter, is_shade, settle, verse }
+import ./helpers { color_seen, enter, is_shade, settle, stand, verse }
+import ./rules/chapel
 import ./rules/light
 import ./rules/calendar { Time }
+import ./rules/space { spot }
 import ./rules/visitor { on_arrival }
 
 with test_tabs
@@ -23,6 +25,17 @@ test "nudges give the path, the day and the hour, and end with their riddle" {
   settle()
   expect tab.is_visible("Chalk its path for me")
   expect is_shade(color_seen(tab, on_arrival, later.at))
+}
+
+test "chalk doesn't show through a pillar" {
+  set_time_limit(120s)
+  tab = enter()
+  :lands(dot) = light.fate(:bird, Time { day: 96, minute: 13 * 60 + 15 }) else panic("it's lit")
+  walker = stand(tab, spot(6.0, -3.0), dot.at)
+  expect not chapel.is_in_sight(walker.eye(), dot.at)
+  tab.click("Chalk its path for me")
+  settle()
+  expect is_shade(color_seen(tab, walker, dot.at))
 }
 
 test "a new chain starts without nudges, even if its first riddle is the same" {

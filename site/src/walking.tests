@@ -1,5 +1,5 @@
 import test_tabs { BrowserTab, css, wait }
-import ./helpers { enter, on_plan, pixel_of, reading, settle }
+import ./helpers { enter, on_plan, pixel_of, reading, settle, stand }
 import ./rules/space { point }
 
 with test_tabs
@@ -17,6 +17,16 @@ test "she walks the way she faces while a key is held, and stops when it's let g
   expect ((stopped - on_arrival.at).normalize_or_zero() - heading(on_arrival.yaw)).length() < 0.01
   settle()
   expect on_plan(tab, ".you") == stopped
+}
+
+// A whole second's stride would take her from y = 0.5 to the free floor behind the pillar.
+test "a slow frame doesn't carry her through a pillar" {
+  set_time_limit(120s)
+  tab = enter()
+  _ = stand(tab, spot(8.0, 0.5), Stone.middle_pillar.center)
+  tab.set_frame_rate(1)
+  hold(tab, "w", 4s)
+  expect 0.5 < on_plan(tab, ".you").y <= 1.38
 }
 
 test "the arrow keys turn a dial that has the focus, and don't also move her" {
