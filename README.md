@@ -27,14 +27,18 @@ the day and the hour. `?` lists the keys.
 - **Light follows the sun.** The chapel is at 52° north. Its year has 365 days and its hours are a
   sundial's. The sun is a point, and the air doesn't bend its light.
 - **Stone and leaves block light.** The ivy is in leaf from May to October, and in high summer it
-  hides the fish and the hare. Its bare stems cast no shadow.
+  hides the fish and the hare. Its bare stems cast no shadow. In the picture, stone also hides the
+  light that's behind it.
 - **Each riddle is built from an alignment that has been checked to be unobstructed.** The middle of
   the figure is on the stone, no leaf touches the figure, and no other part of the chapel catches
   any of it first. It may drape over the steps that its stone is in, or spill past a pillar's sides.
-- **A riddle names one figure and opens exactly one stone.** The visitor has to be within 4.5 m of
-  the stone and facing it, with nothing between, while the middle of the figure rests on it for a
-  second and a half. Any day and hour that put it there will do, and not only the builder's. Riddles
-  are answered in order.
+- **A riddle names one figure and opens exactly one stone.** The visitor's eyes have to be within
+  4.5 m of the stone's middle and looking within 35° of it, with nothing between, while the middle of
+  the figure rests on the stone for a second and a half. Any day and hour that put it there will do,
+  and not only the builder's. Riddles are answered in order.
+- **A verse tells the truth** about the builder's day and hour, however little it tells.
+- **She always has standing room,** 0.4 m from the walls and from all stonework but the steps.
+- **A walk to a stone ends with all of it in view,** wherever she starts.
 
 The browser remembers which chain of riddles you have and how many stones are open, but not the
 dials or where you stood. Everyone's first chain is the same, and "Begin again" draws one at random.
@@ -43,29 +47,49 @@ saved visit.
 
 ## What's proved, and what's tested
 
-These are proved, for calls that return:
+These are proved, for calls that return. Each says where its proof stops.
 
-- No riddle exists that hasn't passed the check for obstruction. The check runs whenever a riddle is
-  made, and that its geometry is right is only tested.
-- A chain has seven riddles, and no two share a figure or a stone.
-- Witnessing opens the current riddle's stone if its figure is on it and the visitor is watching it,
-  and otherwise changes nothing. Just that one stone opens, it was shut before, and none closes.
-  Where the figure is, and whether she's watching, are worked out by code that's only tested.
-- Watching a riddle's stone at the builder's own time always opens it. Nothing opens while the sun
-  is reckoned to be down, or the figure to be hidden by ivy.
-- A step that's taken by the keys ends where she was, or at a spot that passes the check for
-  standing room.
+- **No riddle exists that hasn't passed the check for obstruction,** which runs whenever one is made.
+  Its figure is on its stone, and no leaf overlaps the figure. Following a ray, overlapping two
+  shapes and finding the stonework that's in the way are only tested.
+- **A chain has seven riddles, and no two share a figure or a stone.** It starts with as many stones
+  open as it's given. That a seed leads to a chain at all is only tested.
+- **Witnessing opens the current riddle's stone** if its figure is on it and the visitor is watching
+  it, and otherwise changes nothing. Just that one stone opens, it was shut before, and none closes.
+  Watching at the builder's own time always opens it. Where the figure is, the wait of a second and
+  a half, and saving the result are only tested.
+- **She's watching a stone just when its middle is within 4.5 m, within 35° and in sight.** Where
+  her eyes are, and what's in sight, are only tested.
+- **No stone opens while the sun is down, or while a leaf covers the figure's middle.** Where the sun
+  and the leaves are, and whether a point is under a leaf, are only tested.
+- **However she moves, by keys or by a click, she's at a spot that passes the check for standing
+  room.** The check runs on every move. That it keeps her 0.4 m from stone, and that she goes round
+  things and doesn't jump over them, are only tested.
+- **"Begin again" runs only after she has said yes in a dialog.** This rests on Stet's experimental
+  model of a page, and doesn't rule out other code that writes the save.
 
 These are only tested:
 
-- The sun's position, against almanac figures.
+- The sun's position, against almanac figures, and on every day against a second formula.
 - The patches of light. On generated times, they're compared with rays that are followed one at a
-  time, and their areas have to add up to the window's. Every riddle is checked with single rays too.
-- That each verse names its own figure and stone and no other, and that sample verses give the right
-  day and hour.
-- That a seed leads to a chain, and that she can walk to every stone and see it.
-- The page, in Chromium: a whole visit, colors read back from the canvas, the dials, the wait before
-  a stone opens, interrupted drags, saving, and two tabs at once.
+  time, and their areas have to add up to the window's. At one hour of every day, a figure counts as
+  landing just when its color is painted there.
+- The check for obstruction, against single rays: in every riddle, and in alignments on every day of
+  the year. It lets off the whole part that a stone is in, so a test sees that no lid or ledge of
+  that part clips a figure. The altar's top does clip the bird, but no chain asks for that.
+- That every verse names its own figure and stone and no other, and that it, its gloss and its
+  nudges give the right day and hour.
+- That three sample seeds keep their chains.
+- That a click leads out of every spot that the keys can reach, on a grid of 5 cm. From the start,
+  from nearby and from generated spots, a walk to a stone ends with all of it in sight, and with
+  nearer things filling at most a quarter of a square picture.
+- That nothing shows through stone. The order of painting is compared with rays from all over the
+  chapel, and the canvas itself with rays in four views. The chalk, and the thread round a watched
+  stone, are read back in one view each.
+- The page, in Chromium: a whole visit, the dials, the wait before a stone opens, interrupted drags,
+  saving, and two tabs at once.
+
+Nothing checks the guard against another tab that saves in the very moment that a stone opens.
 
 The haze, the dust and the light in the shade are for looks, and aren't physically exact.
 
