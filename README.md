@@ -80,7 +80,7 @@ These are only tested:
 - That every verse names its own figure and stone and no other, and that it, its gloss and its
   nudges give the right day and hour.
 - That three sample seeds keep their chains.
-- That a click leads out of every spot that the keys can reach, on a grid of 5 cm. From the start,
+- That a click leads out of every spot where she can stand, on a grid of 5 cm. From the start,
   from nearby and from generated spots, a walk to a stone ends with all of it in sight, and with
   nearer things filling at most a quarter of a square picture.
 - That nothing shows through stone. The order of painting is compared with rays from all over the

@@ -160,11 +160,11 @@ fn furniture() -> List<Block> {
 
 fn rubble() -> List<Block> {
   [
-    fallen(spot(13.1, -3.7), 0.42, 0.5),
+    fallen(spot(13.1, -3.8), 0.42, 0.5),
     fallen(spot(11.9, -4.3), 0.3, 1.9),
     fallen(spot(13.3, -2.6), 0.24, 1.1),
     fallen(spot(10.8, -2.7), 0.33, 2.5),
-    fallen(spot(11.5, -3.5), 0.16, 0.2),
+    fallen(spot(11.78, -3.5), 0.16, 0.2),
   ]
 }
 

@@ -97,25 +97,19 @@ test "a click gets her out of the gap between the font and its pillar" {
   expect walker.is_watching(:altar)
 }
 
-// Every spot that steps of 5 cm by the keys can bring her to.
-fn within_reach_of_keys() -> List<Spot> {
-  var cells: List<(Int, Int)> = [(0, 0)], seen = Set.of(cells), found = List<Spot>()
-  while cells.pop() is some((x, y)) {
-    at = visitor.on_arrival.at + spot(F64(x), F64(y)) * 0.05
-    if not can_stand(at) { continue }
-    found.push(at)
-    for next in [(x + 1, y), (x - 1, y), (x, y + 1), (x, y - 1)] {
-      if seen.add(next) { cells.push(next) }
-    }
-  }
+// These were a pocket in the rubble and a slot behind it, which no click could lead out of.
+expect not can_stand(spot(12.08, -3.44)) and not can_stand(spot(12.615, -4.588))
 
-  found
-}
-
-test "wherever the keys take her, there's a way onto the grid, and the grid is all joined up" {
+test "wherever she can stand, there's a way onto the grid, and the grid is all joined up" {
   set_time_limit(120s)
   expect flood(visitor.on_arrival.at).size == 1 + footholds.size
-  stranded = within_reach_of_keys().filter(from => {
+
+  // The outermost of these are within a millimeter of where she slides along the walls.
+  every_5_cm = List.filled_by(
+    345 * 185,
+    i => spot(9.0, 0.0) + spot(F64(i % 345 - 172), F64(i / 345 - 92)) * 0.049999,
+  )
+  stranded = every_5_cm.filter(can_stand).filter(from => {
     not footholds.any(at => (at - from).length() <= longest_first_leg and is_clear(from, at))
   })
 
