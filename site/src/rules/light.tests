@@ -107,3 +107,24 @@ test "on every day, a figure is said to land just when its color is painted ther
     expect fate(figure, time) == if is_painted { Fate.lands(hit) } else { :behind_ivy }
   }
 }
+
+// Whether a point of the shell is in any pane, be it glass, lead or thin air.
+fn is_in_a_pane(at: Point) -> Bool {
+  windows.openings.any(opening => {
+    opening.plane.height_of(at).abs() < 1e-6
+      and opening.panes.any(pane => polygon.contains(pane.shape, opening.plane.spot_of(at)))
+  })
+}
+
+// The caption, the plan and the chalk all go by `fate`.
+test "all year round, a figure that gets in lands just when there's stone to stop it" {
+  set_time_limit(120s)
+  figure = each(Figure.all)
+  for i in 0..37 * 288 {
+    time = Time { day: i / 288 * 10, minute: i % 288 * 5 }
+    beam = beam_through(windows.plane_of(figure), time) else continue
+    if ivy.hides(figure, time.day) { continue }
+    hit = chapel.first_hit(beam.source.origin, beam.travel) else panic("the room is closed")
+    expect (fate(figure, time) is :lands(_)) == not is_in_a_pane(hit.at)
+  }
+}
