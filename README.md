@@ -28,7 +28,7 @@ the day and the hour. `?` lists the keys.
   sundial's. The sun is a point, and the air doesn't bend its light.
 - **Stone and leaves block light.** The ivy is in leaf from May to October, and in high summer it
   hides the fish and the hare. Its bare stems cast no shadow. In the picture, stone also hides the
-  light that's behind it.
+  light that's behind it. Light that reaches the door or another window goes out through it.
 - **Each riddle is built from an alignment that has been checked to be unobstructed.** The middle of
   the figure is on the stone, no leaf touches the figure, and no other part of the chapel catches
   any of it first. It may drape over the steps that its stone is in, or spill past a pillar's sides.

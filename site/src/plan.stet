@@ -83,10 +83,10 @@ view Sunbeam(figure: Figure) {
       x2={heart.x + half.x}
       y2={-half.y - heart.y}
     />
-    if @fate is :lands(hit) {
+    if @fate is :lands(hit) | :goes_out(hit) {
       <line class="ray" x1={heart.x} y1={-heart.y} x2={hit.at.x} y2={-hit.at.y}/>
-      <circle cx={hit.at.x} cy={-hit.at.y} r="0.12"/>
     }
+    if @fate is :lands(hit) { <circle cx={hit.at.x} cy={-hit.at.y} r="0.12"/> }
   </g>
 }
 

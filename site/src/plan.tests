@@ -1,5 +1,5 @@
 import test_tabs { BrowserTab, css, wait }
-import ./helpers { enter, on_plan }
+import ./helpers { enter, on_plan, set_dials }
 import ./rules/space { spot }
 
 with test_tabs
@@ -19,6 +19,12 @@ test "the plan shows where each lit figure falls" {
   tab.point_at("Day", 0.0, -86.0)
   tab.pointer_down()
   expect lit(tab) == [:bird, :key, :star]
+}
+
+test "a figure that goes out at the door has a ray on the plan, but no spot" {
+  tab = enter()
+  set_dials(tab, 109, 6, 37)
+  expect tab.count(css(".crown .ray")) == 1 and not lit(tab).has(:crown)
 }
 
 test "a stone on the plan walks her to it, and a second order replaces the first" {

@@ -14,6 +14,7 @@ pub fn whereabouts(riddle: Riddle, time: Time, visitor: Visitor) -> Text {
     :sun_is_down => "The sun is down, and the {name} sleeps."
     :window_in_shade => "The sun isn’t on the {name}’s window."
     :behind_ivy => "Ivy covers the {name}."
+    :goes_out(hit) => "The {name} slips out through an opening in {stones.name_of(hit.part)}."
     :lands(hit) => "The {name} is {place(hit, riddle.stone, visitor)}"
   }
 }

@@ -6,10 +6,9 @@ fn first_chains_riddle(solved: quest.Count) -> Riddle {
 }
 
 test "a figure that shines out through the door or a window isn't said to be on the wall" {
-  (solved, day, minute) = each(
-    (4, 109, 6 * 60 + 37),   // The crown goes out at the door.
-    (6, 138, 19 * 60 + 10),  // The moon goes out through the east window.
+  (solved, day, minute, words) = each(
+    (4, 109, 6 * 60 + 37, "The violet crown slips out through an opening in the west wall."),
+    (6, 138, 19 * 60 + 10, "The silver moon slips out through an opening in the east wall."),
   )
-  words = whereabouts(first_chains_riddle(solved), Time { day, minute }, on_arrival)
-  expect not words.contains("is on the")
+  expect whereabouts(first_chains_riddle(solved), Time { day, minute }, on_arrival) == words
 }

@@ -116,12 +116,13 @@ fn Beam.patches(self, panes: [Pane], landing: Landing) -> List<Patch> {
   })
 }
 
-// What becomes of the light from a figure's heart.
-pub type Fate = sun_is_down | window_in_shade | behind_ivy | lands(Hit)
+// What becomes of the light from a figure's heart. It `goes_out` where it meets another opening.
+pub type Fate = sun_is_down | window_in_shade | behind_ivy | goes_out(Hit) | lands(Hit)
 
 pub fn fate(figure: Figure, time: Time) -> Fate {
   if not sun.is_up(time) { return :sun_is_down }
   beam = beam_through(windows.plane_of(figure), time) else return :window_in_shade
   if ivy.hides(figure, time.day) { return :behind_ivy }
-  :lands(chapel.first_hit(beam.source.origin, beam.travel) else panic("the room is closed"))
+  hit = chapel.first_hit(beam.source.origin, beam.travel) else panic("the room is closed")
+  if windows.is_in_an_opening(hit.at) { :goes_out(hit) } else { :lands(hit) }
 }

@@ -4,7 +4,7 @@ import random
 import ./chapel { half_width }
 import ./glass { Figure, Pane, Tint }
 import ./polygon { Polygon }
-import ./space { Plane, Spot, east, heading, north, point, spot }
+import ./space { Plane, Point, Spot, east, heading, north, point, spot }
 
 // `plane` faces into the room, and `outline` is convex. The first pane fills the hole, and each
 // later one lies over those before it.
@@ -27,6 +27,14 @@ pub const openings: List<Opening> = Figure.all.map(window) + [
   gap(Plane(point(15.0, half_width, 4.0), -north), lancet(0.0)),
   breach(),
 ]
+
+// Rays take the shell to be whole, so one that has struck it may really have found a way out.
+pub fn is_in_an_opening(at: Point) -> Bool {
+  openings.any(opening => {
+    opening.plane.height_of(at).abs() < 1e-6
+      and polygon.contains(opening.panes[0].shape, opening.plane.spot_of(at))
+  })
+}
 
 // The glass that light passes through at a spot, or none where stone or lead stops it.
 pub fn Opening.tint_at(self, at: Spot) -> Tint? {
