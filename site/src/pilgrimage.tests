@@ -87,6 +87,16 @@ test "two tabs that witness the same alignment open one stone between them" {
   expect tabs.map(tab => open_stones(tab)) == [1, 1]
 }
 
+test "a tab that has slept through a fresh start doesn't announce a stone that stays shut" {
+  set_time_limit(120s)
+  tab = at_the_second_step()
+  tab.store(:local, "progress", `{"seed":0,"solved":0}`, is_heard: false)
+  set_dials(tab, 83, 14, 55)
+  wait(4s)
+  expect tab.stored(:local, "progress") == `{"seed":0,"solved":0}` and open_stones(tab) == 0
+  expect not tab.is_visible("Behind the spiral on the second step")
+}
+
 test "a save that makes no sense starts from the first riddle" {
   tab = enter()
   tab.store(:local, "progress", `{"seed":842,"solved":8}`)
