@@ -1,5 +1,6 @@
 import test_tabs { BrowserTab, css, role, wait }
 import ./helpers { caption, enter, open_stones, reading, set_dials, verse }
+import ./rules/inscriptions
 
 with test_tabs
 
@@ -95,6 +96,29 @@ test "a tab that has slept through a fresh start doesn't announce a stone that s
   wait(4s)
   expect tab.stored(:local, "progress") == `{"seed":0,"solved":0}` and open_stones(tab) == 0
   expect not tab.is_visible("Behind the spiral on the second step")
+}
+
+// The other tab's save comes while she watches, while the stone slides, or while she reads.
+test "whenever another tab saves, it stands, and a discovery is of an open stone and its hint" {
+  set_time_limit(5m)
+  (after, is_heard) = each((1s, false), (2s, true), (4s, true))
+  (seed, solved, ends_with, is_announced) = each(
+    (0, 0, 0, false),       // It has begun again.
+    (206, 0, 1, true),      // So has this one, with the riddle that she's still watching.
+    (842, 4, 4, is_heard),  // It has got further, and may have been first to the stone.
+  )
+
+  tab = at_the_second_step()
+  set_dials(tab, 83, 14, 55)
+  wait(after)
+  tab.store(:local, "progress", json.encode(Progress { seed, solved }), is_heard: is_heard)
+  wait(5s)
+  expect tab.stored(:local, "progress") == json.encode(Progress { seed, solved: ends_with })
+  expect open_stones(tab) == ends_with
+  second = Quest(seed, 1).current() else panic("a chain has seven riddles")
+  beneath: List<Text> = if is_announced { inscriptions.verse(second) } else { [] }
+  expect tab.is_visible("Behind the spiral on the second step") == is_announced
+  expect tab.texts(css(".discovery .verse p")) == beneath
 }
 
 test "a save that makes no sense starts from the first riddle" {
