@@ -87,9 +87,7 @@ These are only tested:
   chapel, and the canvas itself with rays in four views. The chalk, and the thread round a watched
   stone, are read back in one view each.
 - The page, in Chromium: a whole visit, the dials, the wait before a stone opens, interrupted drags,
-  saving, and two tabs at once.
-
-Nothing checks the guard against another tab that saves in the very moment that a stone opens.
+  saving, and two tabs at once, even if one misses the other's save.
 
 The haze, the dust and the light in the shade are for looks, and aren't physically exact.
 

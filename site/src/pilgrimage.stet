@@ -2,8 +2,8 @@
 import json { Json }
 import storage
 import ./hours
-import ./rules/alignment { Riddle }
-import ./rules/quest { Count, Quest }
+import ./rules/quest { Count, Find, Quest }
+import ./rules/stones { Stone }
 import ./walking
 
 // Everyone's first chain is the same, and was picked for visiting all parts of the chapel.
@@ -20,8 +20,10 @@ pub live chain = Quest(@saved.value.seed, @saved.value.solved)
 var watched = 0.0
 pub var slid = 1.0
 
-// The riddle that she has just answered, while she reads what was behind its stone.
-pub var discovery: Riddle? = none
+// The stone that she has just opened, while she reads what's behind it. That's looked up in the
+// chain, since another tab may close the stone again.
+var unread: Stone? = none
+pub live discovery: Find? = if @unread is some(stone) { @chain.behind(stone) } else { none }
 
 pub live is_busy = unveil.running or @discovery is not none
 live is_witnessing = not @is_busy and @chain.is_witnessed(hours.time, walking.visitor)
@@ -30,6 +32,7 @@ pub live vigil = if @is_witnessing { @watched } else { 0.0 }
 // The light has to rest for a moment, so that spinning a dial can't open a stone by luck.
 task keep_vigil {
   run while @is_witnessing
+  restart on @saved.value
 
   hours.pause()
   for tick in 0..=20 {
@@ -42,19 +45,24 @@ task keep_vigil {
 
 fn open_stone() {
   before = @saved.value
-  riddle = @chain.current() else return
   var next = copy @chain
-  if next.witness(hours.time, walking.visitor) is none { return }
+  stone = next.witness(hours.time, walking.visitor) else return
   solved = next.solved
 
   // Another tab may have got further, or begun again.
-  @saved.change(progress => if progress == before { progress.solved = solved })
-  unveil(riddle)
+  has_opened = @saved.change(progress => {
+    if progress != before { return false }
+    progress.solved = solved
+    true
+  })
+
+  if has_opened { unveil(stone) }
 }
 
-action unveil(riddle: Riddle) {
+action unveil(stone: Stone) {
   restart if running
 
+  @unread = none
   for tick in 0..=25 {
     @slid = F64(tick) / 25.0
     await sleep(40ms)
@@ -62,14 +70,14 @@ action unveil(riddle: Riddle) {
 
   await sleep(500ms)
   walking.halt()
-  @discovery = riddle
+  @unread = stone
 }
 
-pub fn put_discovery_away() { @discovery = none }
+pub fn put_discovery_away() { @unread = none }
 
 pub fn begin_again() {
   unveil.stop()
   @slid = 1.0
-  @discovery = none
+  @unread = none
   @saved.set(Progress { seed: Random.below(1_000_000_000) })
 }

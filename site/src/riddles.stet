@@ -9,7 +9,7 @@ import ./rules/alignment { Riddle }
 import ./rules/glass { Figure }
 import ./rules/guidance
 import ./rules/inscriptions
-import ./rules/quest { riddle_count }
+import ./rules/quest { Find, riddle_count }
 import ./walking
 
 pub view Inscription() {
@@ -54,7 +54,7 @@ pub view Caption() {
 }
 
 pub view Discovery() {
-  answered = pilgrimage.discovery else return
+  Find { answered, next } = pilgrimage.discovery else return
 
   <dialog.Dialog
     class="discovery"
@@ -66,9 +66,9 @@ pub view Discovery() {
     </svg>
     <h2>"Behind {answered.stone.title()}"</h2>
     <p class="message">{inscriptions.message(answered.figure)}</p>
-    if pilgrimage.chain.current() is some(next) {
+    if next is some(riddle) {
       <h2>"And cut beneath it"</h2>
-      <Verse riddle={next}/>
+      <Verse riddle={riddle}/>
       <button class="primary" on.click={pilgrimage.put_discovery_away()}>"Walk on"</button>
     } else {
       <button class="primary" on.click={finish()}>"Read the whole letter"</button>

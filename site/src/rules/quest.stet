@@ -82,6 +82,21 @@ pub fn Quest.is_open(self, stone: Stone) -> Bool {
   @riddles[..@solved].any(riddle => riddle.stone == stone)
 }
 
+// What's behind an open stone: the riddle that it answers, and the next unless that was the last.
+pub data Find { answered: Riddle, next: Riddle? }
+
+pub fn Quest.behind(self, stone: Stone) -> Find? {
+  claim (result is not none) == @is_open(stone)
+  claim if result is some(find) {
+    any i in 0..@solved {
+      @riddles[i].stone == stone and find.answered == @riddles[i] and find.next == @riddles.get(i + 1)
+    }
+  }
+
+  position = try @answered().find_where(riddle => riddle.stone == stone)
+  Find { answered: @riddles[position], next: @riddles.get(position + 1) }
+}
+
 // Whether the visitor is watching the current riddle's figure rest on its stone.
 pub fn Quest.is_witnessed(self, time: Time, visitor: Visitor) -> Bool {
   riddle = @current() else return false
