@@ -66,6 +66,16 @@ test "passing hours stop for an alignment that she's watching" {
   expect open_stones(tab) == 1 and reading(tab, "Hour").starts_with("14:")
 }
 
+test "hours that are left passing open no stone while she's in another tab" {
+  set_time_limit(120s)
+  tab = at_the_second_step()
+  set_dials(tab, 83, 14, 30)
+  tab.click("Let the hours pass")
+  tab.hide()
+  wait(4s)
+  expect open_stones(tab) == 0
+}
+
 test "the caption says what has become of the figure" {
   tab = enter()
 
