@@ -76,6 +76,30 @@ test "hours that are left passing open no stone while she's in another tab" {
   expect open_stones(tab) == 0
 }
 
+type Distraction = another_tab | letter | guide
+
+test "while she can't see the chapel the hours wait and no stone opens, until she's back" {
+  set_time_limit(5m)
+  (distraction, is_passing) = (each(Distraction.all), each(false, true))
+  tab = at_the_second_step()
+  set_dials(tab, 83, 14, if is_passing { 30 } else { 55 })
+  if is_passing { tab.click("Let the hours pass") }
+  match distraction {
+    :another_tab => tab.hide()
+    :letter => tab.click("Letter")
+    :guide => tab.click("Help")
+  }
+
+  hour = reading(tab, "Hour")
+  wait(4s)
+  expect open_stones(tab) == 0 and reading(tab, "Hour") == hour
+  if distraction == :another_tab { tab.show() } else { tab.click("Back to the chapel") }
+  wait(1s)
+  expect open_stones(tab) == 0
+  wait(2s)
+  expect open_stones(tab) == 1
+}
+
 test "the caption says what has become of the figure" {
   tab = enter()
 
