@@ -36,6 +36,8 @@ the day and the hour. `?` lists the keys.
   4.5 m of the stone's middle and looking within 35° of it, with nothing between, while the middle of
   the figure rests on the stone for a second and a half. Any day and hour that put it there will do,
   and not only the builder's. Riddles are answered in order.
+- **Nothing happens behind her back.** While the letter or the guide is open, or the page is hidden,
+  the hours wait and no stone opens.
 - **A verse tells the truth** about the builder's day and hour, however little it tells.
 - **She always has standing room,** 0.4 m from the walls and from all stonework but the steps.
 - **A walk to a stone ends with all of it in view,** wherever she starts.
@@ -86,8 +88,8 @@ These are only tested:
 - That nothing shows through stone. The order of painting is compared with rays from all over the
   chapel, and the canvas itself with rays in four views. The chalk, and the thread round a watched
   stone, are read back in one view each.
-- The page, in Chromium: a whole visit, the dials, the wait before a stone opens, interrupted drags,
-  saving, and two tabs at once, even if one misses the other's save.
+- The page, in Chromium: a whole visit, the dials, the wait before a stone opens, looking away,
+  interrupted drags, saving, and two tabs at once, even if one misses the other's save.
 
 The haze, the dust and the light in the shade are for looks, and aren't physically exact.
 

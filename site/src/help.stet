@@ -1,9 +1,9 @@
 // The keyboard's shortcuts, and the page that explains everything.
 import widgets/dialog
 import widgets/shortcuts { Command }
+import ./attention
 import ./hours
 import ./letter
-import ./walking
 
 type Action = add_minutes(Int) | add_days(Int) | pass_hours | open_letter | open_help
 
@@ -17,13 +17,9 @@ const commands: List<Command<Action>> = [
   Command { id: :open_help, label: "Show this page", keys: "?" },
 ]
 
-var is_open = false
 var listener = shortcuts.Listener()
 
-pub fn open() {
-  walking.halt()
-  @is_open = true
-}
+pub fn open() { attention.hold_up(:guide) }
 
 pub fn press(event: KeyEvent) {
   match @listener.press(event, commands) else return {
@@ -36,8 +32,8 @@ pub fn press(event: KeyEvent) {
 }
 
 pub view Help() {
-  if not @is_open { return }
-  <dialog.Dialog class="help" aria-label="A visitor’s guide" on.close={@is_open = false}>
+  if attention.reading != some(:guide) { return }
+  <dialog.Dialog class="help" aria-label="A visitor’s guide" on.close={attention.put_down()}>
     <h2 tabindex="-1" autofocus>"A visitor’s guide"</h2>
     <p>
       "The builder hid a letter behind seven stones. Each opens when a figure from his windows "
@@ -52,6 +48,6 @@ pub view Help() {
       "when the sun is up. The studs are feasts and bells, and every riddle is set for a feast."
     </p>
     <shortcuts.Sheet commands={commands}/>
-    <button class="primary" on.click={@is_open = false}>"Back to the chapel"</button>
+    <button class="primary" on.click={attention.put_down()}>"Back to the chapel"</button>
   </dialog.Dialog>
 }

@@ -1,4 +1,5 @@
 // The time in the chapel.
+import ./attention
 import ./rules/calendar { Time, minutes_in_day, wrap_day, wrap_minute }
 import ./rules/sun
 
@@ -21,7 +22,7 @@ pub fn toggle_passing() { @is_passing = not @is_passing }
 
 // There's little to see at night, so it goes by faster.
 task pass {
-  run while @is_passing
+  run while @is_passing and attention.is_on_chapel
 
   loop {
     await sleep(40ms)

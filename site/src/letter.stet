@@ -1,18 +1,13 @@
 // The builder's letter, as much of it as has been found.
 import widgets/dialog
+import ./attention
 import ./emblems { FigureEmblem }
 import ./pilgrimage
 import ./rules/calendar
 import ./rules/inscriptions
 import ./rules/quest { riddle_count }
-import ./walking
 
-var is_open = false
-
-pub fn open() {
-  walking.halt()
-  @is_open = true
-}
+pub fn open() { attention.hold_up(:letter) }
 
 action begin_again() {
   skip if running
@@ -20,16 +15,16 @@ action begin_again() {
   detail = "The stones will close, and the builder will set seven riddles afresh."
   if await dialog.confirm("Begin again?", detail: detail, accept: "Close the stones") {
     pilgrimage.begin_again()
-    @is_open = false
+    attention.put_down()
   }
 }
 
 pub view Letter() {
-  if not @is_open { return }
+  if attention.reading != some(:letter) { return }
 
   missing = riddle_count - pilgrimage.chain.solved
 
-  <dialog.Dialog class="letter" aria-label="The letter so far" on.close={@is_open = false}>
+  <dialog.Dialog class="letter" aria-label="The letter so far" on.close={attention.put_down()}>
     <h2 tabindex="-1" autofocus>"The builder’s letter"</h2>
     <ol>
       for riddle in pilgrimage.chain.answered() key riddle.figure {
@@ -53,7 +48,7 @@ pub view Letter() {
     </p>
     <footer>
       <button class="ghost" on.click={begin_again()}>"Begin again"</button>
-      <button class="primary" on.click={@is_open = false}>"Back to the chapel"</button>
+      <button class="primary" on.click={attention.put_down()}>"Back to the chapel"</button>
     </footer>
   </dialog.Dialog>
 }

@@ -1,6 +1,7 @@
 // The visitor's way through the riddles, which the browser remembers.
 import json { Json }
 import storage
+import ./attention
 import ./hours
 import ./rules/quest { Count, Find, Quest }
 import ./rules/stones { Stone }
@@ -26,7 +27,10 @@ var unread: Stone? = none
 pub live discovery: Find? = if @unread is some(stone) { @chain.behind(stone) } else { none }
 
 pub live is_busy = unveil.running or @discovery is not none
-live is_witnessing = not @is_busy and @chain.is_witnessed(hours.time, walking.visitor)
+
+live is_witnessing =
+  attention.is_on_chapel and not @is_busy and @chain.is_witnessed(hours.time, walking.visitor)
+
 pub live vigil = if @is_witnessing { @watched } else { 0.0 }
 
 // The light has to rest for a moment, so that spinning a dial can't open a stone by luck.
