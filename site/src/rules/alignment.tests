@@ -21,6 +21,11 @@ test "the same sun makes a riddle in April, but not behind September's ivy" {
   expect riddle_for(:fish, :floor_southwest, :giles) is none
 }
 
+test "the bird on the altar makes no riddle, since the altar's top catches some of her" {
+  expect alignment_on(:david, :bird, :altar) is not none
+  expect riddle_for(:bird, :altar, :david) is none
+}
+
 test "every figure and every stone is in some riddle" {
   riddles = all_riddles()
   expect Figure.all.filter(figure => not riddles.any(riddle => riddle.figure == figure)) == []
