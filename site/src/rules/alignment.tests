@@ -44,10 +44,7 @@ test "in every riddle, single rays from all over the figure get through" {
       hit = chapel.first_hit(start, -sun.direction(riddle.time)) else panic("the room is closed")
       expect hit.part == riddle.stone.part or riddle.stone.plane().height_of(hit.at) < 0.0
 
-      // The check lets off all of the stone's own part, so see that no lid or ledge is in the way.
-      // The altar's top does clip the bird, but no chain asks for that, since she's kept to the
-      // steps.
-      if riddle.figure == :bird and riddle.stone == :altar { continue }
+      // No lid or ledge of the stone's own part is in the way either.
       expect hit.part == :steps or riddle.stone.plane().height_of(hit.at) < 1e-6
     }
   }
@@ -70,12 +67,14 @@ test "every riddle's alignment lasts long enough that the dial's steps can't ski
   }
 }
 
-// Whether a leaf or another part of the chapel stops one ray before it's level with the stone.
+// Whether a leaf or any stonework stops one ray before it's level with the stone. Only a stone in
+// the steps is let off, and only for the steps.
 fn is_stopped(ray: Spot, figure: Figure, stone: Stone, time: Time) -> Bool {
   start = windows.plane_of(figure).point_at(ray)
   hit = chapel.first_hit(start, -sun.direction(time)) else panic("the room is closed")
+  is_draped = hit.part == :steps and stone.part == :steps
   ivy.is_under(ivy.vine_on(figure).leaves_on(time.day), ray)
-    or (hit.part != stone.part and stone.plane().height_of(hit.at) > 1e-6)
+    or (not is_draped and stone.plane().height_of(hit.at) > 1e-6)
 }
 
 // The claim on Riddle is only as good as this check, and today's riddles are few of its cases.
