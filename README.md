@@ -30,8 +30,8 @@ the day and the hour. `?` lists the keys.
   hides the fish and the hare. Its bare stems cast no shadow. In the picture, stone also hides the
   light that's behind it. Light that reaches the door or another window goes out through it.
 - **Each riddle is built from an alignment that has been checked to be unobstructed.** The middle of
-  the figure is on the stone, no leaf touches the figure, and no other part of the chapel catches
-  any of it first. It may drape over the steps that its stone is in, or spill past a pillar's sides.
+  the figure is on the stone, no leaf touches the figure, and no stonework catches any of it first.
+  But it may drape over the steps that its stone is in, or spill past a pillar's sides.
 - **A riddle names one figure and opens exactly one stone.** The visitor's eyes have to be within
   4.5 m of the stone's middle and looking within 35° of it, with nothing between, while the middle of
   the figure rests on the stone for a second and a half. Any day and hour that put it there will do,
@@ -77,8 +77,7 @@ These are only tested:
   time, and their areas have to add up to the window's. At one hour of every day, a figure counts as
   landing just when its color is painted there.
 - The check for obstruction, against single rays: in every riddle, and in alignments on every day of
-  the year. It lets off the whole part that a stone is in, so a test sees that no lid or ledge of
-  that part clips a figure. The altar's top does clip the bird, but no chain asks for that.
+  the year.
 - That every verse names its own figure and stone and no other, and that it, its gloss and its
   nudges give the right day and hour.
 - That three sample seeds keep their chains.

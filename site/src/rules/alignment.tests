@@ -26,10 +26,11 @@ test "the bird on the altar makes no riddle, since the altar's top catches some 
   expect riddle_for(:bird, :altar, :david) is none
 }
 
-test "every figure and every stone is in some riddle" {
+test "every figure, and every stone but the altar's, is in some riddle" {
   riddles = all_riddles()
   expect Figure.all.filter(figure => not riddles.any(riddle => riddle.figure == figure)) == []
-  expect Stone.all.filter(stone => not riddles.any(riddle => riddle.stone == stone)) == []
+  expect Stone.all.filter(stone => not riddles.any(riddle => riddle.stone == stone)) == [:altar]
+  expect riddles.size == 38
 }
 
 test "in every riddle, single rays from all over the figure get through" {

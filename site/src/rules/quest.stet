@@ -89,7 +89,9 @@ pub fn Quest.behind(self, stone: Stone) -> Find? {
   claim (result is not none) == @is_open(stone)
   claim if result is some(find) {
     any i in 0..@solved {
-      @riddles[i].stone == stone and find.answered == @riddles[i] and find.next == @riddles.get(i + 1)
+      @riddles[i].stone == stone
+        and find.answered == @riddles[i]
+        and find.next == @riddles.get(i + 1)
     }
   }
 
