@@ -47,6 +47,15 @@ test "a click on the floor walks her there" {
   expect on_plan(tab, ".you") == spot(11.0, -1.0)
 }
 
+test "a right click on the floor leaves her where she is" {
+  tab = enter()
+  pixel = pixel_of(tab, on_arrival, point(11.0, -1.0, 0.0))
+  tab.point_at("Inside the chapel", pixel.x, pixel.y)
+  tab.right_click("Inside the chapel")
+  wait(2s)
+  expect on_plan(tab, ".you") == on_arrival.at
+}
+
 test "a drag turns her head, and isn't taken for a click" {
   tab = enter()
   before = tab.attribute(css(".sight"), "transform")
