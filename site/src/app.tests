@@ -50,6 +50,25 @@ test "the shortcuts that the guide lists turn the dials" {
   expect tab.is_visible("Four minutes later")
 }
 
+test "a right click changes nothing, on anything that a click or a drag would work" {
+  set_time_limit(120s)
+  tab = enter()
+  before = (tab.screen(), tab.attribute(css(".sight"), "transform"))
+  places: List<(Text, F64, F64)> = [
+    ("Inside the chapel", 200.0, 650.0),
+    ("Day", 86.0, 0.0),
+    ("Hour", 86.0, 0.0),
+    (css(".plan"), 15.2, 0.9),
+  ]
+  for (target, x, y) in places {
+    tab.point_at(target, x, y)
+    tab.right_click(target)
+    tab.hover(css("h1"))
+    wait(1s)
+    expect (tab.screen(), tab.attribute(css(".sight"), "transform")) == before
+  }
+}
+
 test "the page fits a phone" {
   tab = enter()
   tab.resize(360, 740)
