@@ -38,7 +38,7 @@ pub view Nave() {
     tabindex="0"
     aria-label="Inside the chapel"
     on.mount={await keep_painted(element)}
-    on.pointerdown={@pointers.press(event)}
+    on.pointerdown={if event.button == 0 { @pointers.press(event) }}
     on.pointermove={
       if @pointers.move(event) is some(motion) { drag(motion, event) }
       @pointed_at = stone_under(event)
