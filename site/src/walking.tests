@@ -19,6 +19,14 @@ test "she walks the way she faces while a key is held, and stops when it's let g
   expect on_plan(tab, ".you") == stopped
 }
 
+test "brushing the up arrow doesn't stop her while W is held" {
+  tab = enter()
+  tab.key_down("w")
+  tab.press("up")
+  wait(600ms)
+  expect on_plan(tab, ".you") != on_arrival.at
+}
+
 // A whole second's stride would take her from y = 0.5 to the free floor behind the pillar.
 test "a slow frame doesn't carry her through a pillar" {
   set_time_limit(120s)
