@@ -27,6 +27,22 @@ test "brushing the up arrow doesn't stop her while W is held" {
   expect on_plan(tab, ".you") != on_arrival.at
 }
 
+test "a held key goes on moving her, whichever other key is pressed and let go" {
+  set_time_limit(120s)
+  tab = enter()
+  moving_keys: List<Text> = ["w", "s", "up", "down", "a", "d", "left", "right"]
+  for tapped in moving_keys + ["r", "f"] {
+    for key in moving_keys.filter(other => other != tapped) {
+      tab.key_down(key)
+      tab.press(tapped)
+      before = tab.attribute(css(".sight"), "transform")
+      wait(400ms)
+      expect tab.attribute(css(".sight"), "transform") != before
+      tab.key_up(key)
+    }
+  }
+}
+
 // A whole second's stride would take her from y = 0.5 to the free floor behind the pillar.
 test "a slow frame doesn't carry her through a pillar" {
   set_time_limit(120s)
