@@ -24,14 +24,16 @@ table move_for(code: Str) -> Move? {
 
 pub var visitor = on_arrival
 var walk: Walk? = none
-var held = Set<Move>()
+
+// The codes of the keys that are down. Two keys can have the same move, and be let go separately.
+var held = Set<Text>()
 
 pub fn go_to(goal: Spot) { @walk = route.to_spot(@visitor.at, goal) }
 pub fn go_to_stone(stone: Stone) { @walk = route.to_stone(@visitor.at, stone) }
 
 pub fn halt() {
   @walk = none
-  @held = Set<Move>()
+  @held = Set<Text>()
 }
 
 pub fn look(left: F64, up: F64) {
@@ -40,19 +42,19 @@ pub fn look(left: F64, up: F64) {
 }
 
 pub fn press(event: KeyEvent) {
-  if event.ctrl or event.alt or event.meta { return }
-  @held.add(move_for(event.code) else return)
+  if event.ctrl or event.alt or event.meta or move_for(event.code) is none { return }
+  @held.add(event.code)
   @walk = none
   event.prevent_default()
 }
 
-pub fn release(event: KeyEvent) { @held.swap_remove(move_for(event.code) else return) }
+pub fn release(event: KeyEvent) { @held.swap_remove(event.code) }
 
 // A key that's let go in another window is never reported.
 task release_all {
   loop {
     await Window.wait_for(["blur"])
-    @held = Set<Move>()
+    @held = Set<Text>()
   }
 }
 
@@ -79,6 +81,8 @@ fn follow_keys(seconds: F64) {
   @visitor.step(way.rotate(heading(@visitor.yaw)) * meters_a_second * seconds)
 }
 
-fn axis(more: Move, less: Move) -> F64 {
-  (if @held.has(more) { 1.0 } else { 0.0 }) - (if @held.has(less) { 1.0 } else { 0.0 })
+fn axis(more: Move, less: Move) -> F64 { push(more) - push(less) }
+
+fn push(way: Move) -> F64 {
+  if @held.any(code => move_for(code) == way) { 1.0 } else { 0.0 }
 }

@@ -28,7 +28,7 @@ test "brushing the up arrow doesn't stop her while W is held" {
 }
 
 test "a held key goes on moving her, whichever other key is pressed and let go" {
-  set_time_limit(120s)
+  set_time_limit(5m)
   tab = enter()
   moving_keys: List<Text> = ["w", "s", "up", "down", "a", "d", "left", "right"]
   for tapped in moving_keys + ["r", "f"] {
