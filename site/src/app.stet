@@ -14,14 +14,7 @@ import ./walking
 claim before pilgrimage.begin_again() { dialog.confirm returned true }
 
 view Page() {
-  <main
-    class="dark"
-    on.keydown={
-      walking.press(event)
-      help.press(event)
-    }
-    on.keyup={walking.release(event)}
-  >
+  <main class="dark" on.keydown={press(event)} on.keyup={walking.release(event)}>
     <section class="stage"><Nave/><Caption/></section>
     <aside>
       <Masthead/>
@@ -35,6 +28,15 @@ view Page() {
     <dialog.ConfirmDialog/>
     <tooltips.Tooltips/>
   </main>
+}
+
+fn press(event: KeyEvent) {
+  // Walking keys go by their place and shortcuts by their letter, so on some layouts a key is both.
+  // Still, no press both moves her and runs a shortcut.
+  claim walking.press never called or help.press never called
+
+  walking.press(event)
+  help.press(event)
 }
 
 view Masthead() {
