@@ -69,6 +69,7 @@ These are proved, for calls that return. Each says where its proof stops.
   things and doesn't jump over them, are only tested.
 - **"Begin again" runs only after she has said yes in a dialog.** This rests on Stet's experimental
   model of a page, and doesn't rule out other code that writes the save.
+- **No key press both moves her and runs a shortcut,** on any keyboard layout.
 
 These are only tested:
 

@@ -35,8 +35,8 @@ fn press(event: KeyEvent) {
   // Still, no press both moves her and runs a shortcut.
   claim walking.press never called or help.press never called
 
-  walking.press(event)
-  help.press(event)
+  // Walking wins, since every shortcut has a control of its own.
+  if walking.is_walking_key(event) { walking.press(event) } else { help.press(event) }
 }
 
 view Masthead() {

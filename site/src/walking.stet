@@ -41,8 +41,13 @@ pub fn look(left: F64, up: F64) {
   @visitor.turn(left, up)
 }
 
+pub fn is_walking_key(event: KeyEvent) -> Bool {
+  move_for(event.code) is not none and not (event.ctrl or event.alt or event.meta)
+}
+
 pub fn press(event: KeyEvent) {
-  if event.ctrl or event.alt or event.meta or move_for(event.code) is none { return }
+  require is_walking_key(event)
+
   @held.add(event.code)
   @walk = none
   event.prevent_default()
