@@ -1,4 +1,4 @@
-import test_tabs { css, wait }
+import test_tabs { BrowserTab, css, wait }
 import ./helpers { enter, open_stones, reading, set_dials, verse }
 
 with test_tabs
@@ -74,6 +74,27 @@ test "the page fits a phone" {
   tab.resize(360, 740)
   expect not tab.overflows_horizontally(css("html"))
     and not tab.overflows_horizontally(css("aside"))
+}
+
+// Opens the first stone, in a window of this size.
+fn at_first_discovery(width: Int, height: Int) -> BrowserTab {
+  tab = enter()
+  tab.click("Walk to the spiral on the second step")
+  set_dials(tab, 83, 14, 55)
+  tab.resize(width, height)
+  wait(6s)
+  tab
+}
+
+// Whether all of a part of the open dialog shows, without scrolling.
+fn shows_in_dialog(tab: BrowserTab, selector: Str) -> Bool {
+  (frame, part) = (tab.bounding_box(css("dialog[open]")), tab.bounding_box(css(selector)))
+  frame.y <= part.y and part.y + part.height <= frame.y + frame.height
+}
+
+test "on a phone that's held sideways, a discovery opens with its message in view" {
+  set_time_limit(120s)
+  expect shows_in_dialog(at_first_discovery(740, 340), ".message")
 }
 
 test "clicking and typing at random breaks nothing" {
