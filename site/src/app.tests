@@ -97,6 +97,20 @@ test "on a phone that's held sideways, a discovery opens with its message in vie
   expect shows_in_dialog(at_first_discovery(740, 340), ".message")
 }
 
+test "every dialog opens at its heading, however low the window is" {
+  set_time_limit(120s)
+  (width, height) = each((568, 300), (427, 267), (360, 480))
+  tab = at_first_discovery(width, height)
+  expect shows_in_dialog(tab, ".discovery h2:first-of-type")
+  tab.press("escape")
+  tab.store(:local, "progress", `{"seed":842,"solved":7}`)
+  for (button, heading) in [("Letter", ".letter h2"), ("Help", ".help h2")] {
+    tab.click(button)
+    expect shows_in_dialog(tab, heading)
+    tab.press("escape")
+  }
+}
+
 test "clicking and typing at random breaks nothing" {
   set_time_limit(5m)
   tab = enter()
