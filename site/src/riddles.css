@@ -50,7 +50,7 @@ p { margin: 0; text-wrap: balance }
 .discovery { display: grid; justify-items: center; gap: 0.9rem; text-align: center }
 .discovery .verse { justify-self: stretch }
 .seal { width: 4rem; box-shadow: 0 0 0 2px var(--brass) }
-h2 { margin: 0; color: var(--faded); font-size: 1rem; font-variant: small-caps; font-weight: 400; letter-spacing: 0.06em }
+h2 { margin: 0; color: var(--faded); font-size: 1rem; font-variant: small-caps; font-weight: 400; letter-spacing: 0.06em; outline: none }
 .message { margin-bottom: 0.6rem; color: var(--vellum); font-size: 1.35rem; line-height: 1.4 }
 
 @media (max-width: 32rem) {

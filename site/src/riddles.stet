@@ -64,7 +64,7 @@ pub view Discovery() {
     <svg class="seal" viewBox="-1.2 -1.2 2.4 2.4" aria-hidden="true">
       <FigureEmblem figure={answered.figure}/>
     </svg>
-    <h2>"Behind {answered.stone.title()}"</h2>
+    <h2 tabindex="-1" autofocus>"Behind {answered.stone.title()}"</h2>
     <p class="message">{inscriptions.message(answered.figure)}</p>
     if next is some(riddle) {
       <h2>"And cut beneath it"</h2>
