@@ -76,6 +76,12 @@ test "the page fits a phone" {
     and not tab.overflows_horizontally(css("aside"))
 }
 
+test "the chapel still shows on a laptop that's zoomed to 300%" {
+  tab = enter()
+  tab.resize(427, 267)
+  expect tab.bounding_box(css("canvas.chapel")).width > 200.0
+}
+
 // Opens the first stone, in a window of this size.
 fn at_first_discovery(width: Int, height: Int) -> BrowserTab {
   tab = enter()
