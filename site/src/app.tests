@@ -82,6 +82,20 @@ test "the chapel still shows on a laptop that's zoomed to 300%" {
   expect tab.bounding_box(css("canvas.chapel")).width > 200.0
 }
 
+test "in a window of any shape, the chapel has a quarter of the room, and nothing spills over" {
+  set_time_limit(120s)
+  tab = enter()
+  for width in [320, 400, 480, 560, 561, 640, 896, 897, 1280] {
+    for height in [200, 320, 600, 1000] {
+      tab.resize(width, height)
+      picture = tab.bounding_box(css("canvas.chapel"))
+      expect picture.width * picture.height >= F64(width * height) / 4.0
+      expect not tab.overflows_horizontally(css("html"))
+        and not tab.overflows_horizontally(css("aside"))
+    }
+  }
+}
+
 // Opens the first stone, in a window of this size.
 fn at_first_discovery(width: Int, height: Int) -> BrowserTab {
   tab = enter()
