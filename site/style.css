@@ -60,8 +60,8 @@ h1 { flex: 1; margin: 0; color: var(--brass); font-size: 1.45rem; font-weight: 4
 dialog { border-color: #7a6238; background: #1b1822; color: var(--vellum) }
 dialog::backdrop { background: #0a080e70; backdrop-filter: none }
 
-/* On a tall screen the chapel stays in view, and the rest scrolls beneath it. */
-@media (max-width: 56rem) and (orientation: portrait) {
+/* On a tall or narrow screen the chapel stays in view, and the rest scrolls beneath it. */
+@media (max-width: 56rem) and (orientation: portrait), (max-width: 35rem) {
   main { grid-template: 42dvh minmax(0, 1fr) / minmax(0, 1fr) }
   aside { gap: 0.3rem; padding: 0.2rem max(1rem, 50vw - 15rem); border-left: 0 }
   h1 { font-size: 1.15rem }
