@@ -155,6 +155,20 @@ test "whenever another tab saves, it stands, and a discovery is of an open stone
   expect tab.texts(css(".discovery .verse p")) == beneath
 }
 
+test "with the browser's storage full, the visit still goes on from stone to stone" {
+  set_time_limit(120s)
+  tab = at_the_second_step()
+  tab.set_storage_full(true)
+  set_dials(tab, 83, 14, 55)
+  wait(4s)
+  tab.click("Walk on")
+  tab.click("Walk to the spiral on the tomb")
+  set_dials(tab, 32, 12, 0)
+  wait(8s)
+  expect tab.is_visible("Behind the spiral on the tomb") and open_stones(tab) == 2
+  expect tab.stored(:local, "progress") is none
+}
+
 test "a save that makes no sense starts from the first riddle" {
   tab = enter()
   tab.store(:local, "progress", `{"seed":842,"solved":8}`)
