@@ -11,6 +11,19 @@ one has been tried only in Chromium.
     stet prove
     stet release        # writes the site to site/dist
 
+## Open questions for the owner
+
+- **Is a figure "unobstructed" if it drapes over the steps, or spills past a pillar?** Today it is.
+  In everyone's first riddle, a quarter of the bird is on the step above her stone. In another, 31%
+  of the fish misses its pillar. A stricter rule would change the riddles of saved visits.
+- **How much of a figure has to show for its stone to open?** Today, only its middle. So a stone can
+  open with 26% of the hare under leaves, and on 13 May "Ivy covers the blue fish" though 77% of it
+  shows. The alternative is to ask for some share of the whole figure.
+- **Should a save hold its riddles, and not just its seed?** Today, moving a stone or a window in
+  the code can change the riddles of a saved visit, and only a test of three seeds gives warning.
+- **Should every marked stone be in some chain?** No chain asks for the cross on the altar or the
+  cross on the floor.
+
 ## How to play
 
 1. Read the inscription. It names a figure in the glass and a marked stone, and hints at a time.
@@ -44,22 +57,22 @@ the day and the hour. `?` lists the keys.
 
 The browser remembers which chain of riddles you have and how many stones are open, but not the
 dials or where you stood. Everyone's first chain is the same, and "Begin again" draws one at random.
-A chain is saved as its seed, so moving a stone or a window in the code can change the riddles of a
-saved visit.
 
 ## What's proved, and what's tested
 
-These are proved, for calls that return. Each says where its proof stops.
+These are proved, for calls that return. Each says where its proof stops. That the page gives the
+rules the right time and place, and shows and saves their answers, is only tested.
 
 - **No riddle exists that hasn't passed the check for obstruction,** which runs whenever one is made.
-  Its figure is on its stone, and no leaf overlaps the figure. Following a ray, overlapping two
-  shapes and finding the stonework that's in the way are only tested.
+  The figure's middle is on the stone, and no leaf overlaps the figure. Following a ray, overlapping
+  two shapes and finding the stonework that's in the way are only tested.
 - **A chain has seven riddles, and no two share a figure or a stone.** It starts with as many stones
   open as it's given. That a seed leads to a chain at all is only tested.
 - **Witnessing opens the current riddle's stone** if its figure is on it and the visitor is watching
   it, and otherwise changes nothing. Just that one stone opens, it was shut before, and none closes.
-  Watching at the builder's own time always opens it. Where the figure is, the wait of a second and
-  a half, and saving the result are only tested.
+  Witnessing at the builder's own time always opens it. Where the figure is, the wait of a second
+  and a half, and that nothing opens while the chapel is hidden are only tested.
+- **Only an open stone has something behind it:** its own riddle, and the one that comes next.
 - **She's watching a stone just when its middle is within 4.5 m, within 35° and in sight.** Where
   her eyes are, and what's in sight, are only tested.
 - **No stone opens while the sun is down, or while a leaf covers the figure's middle.** Where the sun
@@ -67,16 +80,19 @@ These are proved, for calls that return. Each says where its proof stops.
 - **However she moves, by keys or by a click, she's at a spot that passes the check for standing
   room.** The check runs on every move. That it keeps her 0.4 m from stone, and that she goes round
   things and doesn't jump over them, are only tested.
-- **"Begin again" runs only after she has said yes in a dialog.** This rests on Stet's experimental
-  model of a page, and doesn't rule out other code that writes the save.
-- **No key press both moves her and runs a shortcut,** on any keyboard layout.
+- **"Begin again" runs only after she has said yes in a dialog.** That doesn't rule out other code
+  that writes the save.
+- **No key press both moves her and runs a shortcut,** on any keyboard layout. A key that could do
+  either moves her, which is only tried by hand.
+
+The last two rest on Stet's experimental model of a page.
 
 These are only tested:
 
 - The sun's position, against almanac figures, and on every day against a second formula.
 - The patches of light. On generated times, they're compared with rays that are followed one at a
   time, and their areas have to add up to the window's. At one hour of every day, a figure counts as
-  landing just when its color is painted there.
+  landing just when its color is painted there. All year round, it lands only where there's stone.
 - The check for obstruction, against single rays: in every riddle, and in alignments on every day of
   the year.
 - That every verse names its own figure and stone and no other, and that it, its gloss and its
@@ -89,7 +105,8 @@ These are only tested:
   chapel, and the canvas itself with rays in four views. The chalk, and the thread round a watched
   stone, are read back in one view each.
 - The page, in Chromium: a whole visit, the dials, the wait before a stone opens, looking away,
-  interrupted drags, saving, and two tabs at once, even if one misses the other's save.
+  interrupted drags, keys held together, windows of many shapes, saving, and two tabs at once, even
+  if one misses the other's save.
 
 The haze, the dust and the light in the shade are for looks, and aren't physically exact.
 
