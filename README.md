@@ -11,29 +11,27 @@ one has been tried only in Chromium.
     stet prove
     stet release        # writes the site to site/dist
 
-## Open questions for the owner
+## An open question for the owner
 
-- **Is a figure "unobstructed" if it drapes over the steps, or spills past a pillar?** Today it is.
-  In everyone's first riddle, a quarter of the bird is on the step above her stone. In another, 31%
-  of the fish misses its pillar. A stricter rule would change the riddles of saved visits.
-- **How much of a figure has to show for its stone to open?** Today, only its middle. So a stone can
-  open with 26% of the hare under leaves, and on 13 May "Ivy covers the blue fish" though 77% of it
-  shows. The alternative is to ask for some share of the whole figure.
-- **Should a save hold its riddles, and not just its seed?** Today, moving a stone or a window in
-  the code can change the riddles of a saved visit, and only a test of three seeds gives warning.
-- **Should every marked stone be in some chain?** No chain asks for the cross on the altar or the
-  cross on the floor.
+- **Is the setting "implied" when every stone that still fits shares it?** I took it that only the
+  verse's own words imply things, as a feast implies its month. So the key's two riddles in March
+  say "on the steps", though both of the stones that fit are steps, and then need their feast too.
+  The other reading would drop those three words, and change no answer.
 
 ## How to play
 
-1. Read the inscription. It names a figure in the glass and a marked stone, and hints at a time.
-2. Click that stone, in the chapel or on the plan, to walk to it. You can also drag to look round,
+1. Read the inscription. It names a figure in the glass, and hints at a time. The bird's and the
+   fish's also name their stones.
+2. From the hare on, follow the light to learn the stone. Keep each dial within its pink mark, and
+   turn them until the figure rests on a marked stone. The caption says what it's on, and whether
+   the day, the hour or the setting is wrong. Only one stone ever fits the whole verse.
+3. Click that stone, in the chapel or on the plan, to walk to it. You can also drag to look round,
    click the floor, or walk with W, A, S, D and the arrows.
-3. Turn the dials until the figure rests on the stone, and watch for a moment. The stone opens, and
-   gives a line of the letter and the next riddle.
+4. Watch for a moment while the figure rests on it. The stone opens, and gives a line of the letter
+   and the next riddle.
 
-Later riddles tell you less. If you're stuck, ask for the figure's path to be chalked, and then for
-the day and the hour. `?` lists the keys.
+If you're stuck, ask for the figure's path to be chalked, then for the day and the hour, and last
+for the stone. `?` lists the keys.
 
 ## The rules that it keeps
 
@@ -47,13 +45,39 @@ the day and the hour. `?` lists the keys.
   But it may drape over the steps that its stone is in, or spill past a pillar's sides.
 - **A riddle names one figure and opens exactly one stone.** The visitor's eyes have to be within
   4.5 m of the stone's middle and looking within 35° of it, with nothing between, while the middle of
-  the figure rests on the stone for a second and a half. Any day and hour that put it there will do,
-  and not only the builder's. Riddles are answered in order.
+  the figure rests on the stone for a second and a half. Riddles are answered in order.
+- **A figure's middle is enough.** A stone can open while leaves cover some of the rest, and ivy is
+  said to cover a figure once it has the middle, or over half of the corners of its outline.
+- **The bird and the fish teach the game.** Their verses name their stones, the caption gives their
+  distance, and the chalk circles their stones at once. Any day and hour that put them there will
+  do, so the dials mark none, and there are only three nudges.
+- **From the hare on, a stone opens only at a moment that fits,** and any such moment will do. A
+  moment *fits* when the figure's middle rests on a marked stone, open or shut, and all that the
+  verse says is true. Days, months, seasons and bell words mean what the dials show, so "about
+  Terce" is 8:30 to 9:29. The sun is at its height from 11:30 to 12:30, climbs before and sinks
+  after. The dials mark the days and hours that the verse allows.
+- **Each of those five verses has exactly one answer.** In the whole year, the only stone with a
+  moment that fits is the riddle's own, and the builder's time fits.
+- **A verse tells no more than it takes.** The hare's starts from its feast, the key's and the
+  crown's from the month, and the star's and the moon's from the season. The key's and the star's
+  give the bell, and the others only how the sun stands. While more than one stone fits, it tells the
+  next of these: the bell, the setting (the floor, the steps, a pillar or a wall), the month and the
+  feast. A closer day or hour replaces the looser one. The altar and the tomb are in no setting.
+- **Only the light gives those five stones away.** Until the dials stand at a moment that fits, or
+  she asks for the stone, nothing drawn, written or read aloud singles it out, beyond what the verse,
+  the light and her nudges tell her. The caption names any marked stone that the figure is on, and
+  the first of the day, the hour and the setting that's wrong. The fourth nudge names the stone, and
+  brings the chalk's circle and the caption's distance. The moment must still fit.
+- **Some marked stones are only decoys.** No chain asks for the cross on the altar or on the floor.
 - **Nothing happens behind her back.** While the letter or the guide is open, or the page is hidden,
   the hours wait and no stone opens.
 - **A verse tells the truth** about the builder's day and hour, however little it tells.
 - **She always has standing room,** 0.4 m from the walls and from all stonework but the steps.
 - **A walk to a stone ends with all of it in view,** wherever she starts.
+- **On the plan she's a small figure, and never a dot.** The "N" is outside the walls, where no light
+  falls.
+- **A save holds a seed, and a seed must keep its chain:** its figures, stones and builder's times.
+  Moving a stone or a window in the code can break that.
 
 The browser remembers which chain of riddles you have and how many stones are open, but not the
 dials or where you stood. Everyone's first chain is the same, and "Begin again" draws one at random.
