@@ -45,6 +45,14 @@ pub fn on_plan(tab: BrowserTab, selector: Str) -> Spot {
   spot(x, -y)
 }
 
+// Where the plan shows her.
+pub fn her_spot(tab: BrowserTab) -> Spot {
+  moved = tab.attribute(css(".you"), "transform") else panic("she isn't on the plan")
+  [x, y] = moved.replace("translate(", "").replace(")", "").split(' ').list().filter_map(number => number.to_float())
+    else panic("that isn't a place")
+  spot(x, -y)
+}
+
 // Presses a dial's rim at a share of a turn from the bottom.
 fn press_rim(tab: BrowserTab, dial: Str, share: F64) {
   tab.point_at(dial, -86.0 * (tau * share).sin(), 86.0 * (tau * share).cos())
@@ -92,7 +100,7 @@ pub fn stand(tab: BrowserTab, at: Spot, target: Point) -> Visitor {
   tab.pointer_up()
   wait(3s)
   walker.move_to(at)
-  expect on_plan(tab, ".you") == at
+  expect her_spot(tab) == at
   turn_to(tab, edit walker, target)
   settle()
   walker

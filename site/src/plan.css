@@ -3,7 +3,7 @@
 .walls { fill: none; stroke: #5d5560; stroke-width: 0.3 }
 .step { stroke: #3d3744; stroke-width: 0.08 }
 .block { fill: #48414d }
-text { fill: var(--faded); font-size: 0.8px }
+.north { fill: var(--faded); font-size: 0.9px; text-anchor: middle }
 
 .chalk { stroke: #f4f0e6; stroke-width: 0.11; stroke-linecap: round }
 
@@ -12,8 +12,8 @@ text { fill: var(--faded); font-size: 0.8px }
 .window { stroke-width: 0.4 }
 .ray { stroke-width: 0.08; opacity: 0.6 }
 
-.sight { fill: #ffffff22 }
-.you { fill: white; stroke: var(--dusk); stroke-width: 0.1 }
+.sight { fill: #35e8cf30 }
+.you { fill: #35e8cf; stroke: var(--dusk); stroke-width: 0.2; stroke-linejoin: round; paint-order: stroke }
 
 .stone { color: var(--brass); cursor: pointer; outline: none }
 .stone circle { fill: #27222e; stroke: #54472f; stroke-width: 0.12 }

@@ -14,11 +14,12 @@ import ./walking
 pub view Plan() {
   <svg
     class="plan"
-    viewBox="-0.7 -5.7 19.4 11.4"
+    viewBox="-1.5 -5.7 20.2 11.4"
     role="group"
     aria-label="Plan of the chapel, with north at the top"
   >
     <Stonework/>
+    <North/>
     for stone in Stone.all { <StoneButton stone={stone}/> }
     <path
       class="chalk"
@@ -46,7 +47,14 @@ view Stonework() {
       rx="0.2"
     />
   }
-  <text x="0.5" y="-3.9" aria-hidden="true">"N↑"</text>
+}
+
+// This is outside the walls, where no figure's dot can fall.
+view North() {
+  <g class="north" transform="translate(-1 -4)" aria-hidden="true">
+    <path d="M 0 -1.2 L 0.3 -0.4 L -0.3 -0.4 Z"/>
+    <text y="0.5">"N"</text>
+  </g>
 }
 
 view StoneButton(stone: Stone) {
@@ -98,5 +106,10 @@ view You() {
     d="M 0 0 L 2 -1.4 A 2.44 2.44 0 0 1 2 1.4 Z"
     transform="translate({at.x} {-at.y}) rotate({-yaw.to_degrees()})"
   />
-  <circle class="you" cx={at.x} cy={-at.y} r="0.3"/>
+
+  // Everything else on the plan is round, so she's a small figure in a cloak.
+  <g class="you" role="img" aria-label="You" transform="translate({at.x} {-at.y})">
+    <path d="M -0.55 0.8 L -0.3 -0.1 Q 0 -0.4 0.3 -0.1 L 0.55 0.8 Z"/>
+    <circle cy="-0.62" r="0.3"/>
+  </g>
 }

@@ -1,5 +1,5 @@
-import test_tabs { BrowserTab, css, wait }
-import ./helpers { enter, on_plan, set_dials }
+import test_tabs { BrowserTab, css, role, wait }
+import ./helpers { enter, her_spot, on_plan, set_dials }
 import ./rules/space { spot }
 
 with test_tabs
@@ -33,5 +33,28 @@ test "a stone on the plan walks her to it, and a second order replaces the first
   wait(600ms)
   tab.press_in("Walk to the hourglass on a pillar", "enter")
   wait(2s)
-  expect on_plan(tab, ".you") == spot(8.0, -1.0)
+  expect her_spot(tab) == spot(8.0, -1.0)
+}
+
+// With the moon on the west wall, and how many pixels make a meter of the plan.
+fn under_the_moon() -> (BrowserTab, F64) {
+  tab = enter()
+  set_dials(tab, 138, 5, 37)
+  expect on_plan(tab, ".moon circle").x.abs() < 0.001
+  (tab, tab.bounding_box(css(".walls")).width / chapel.length)
+}
+
+// A figure's dot is round, and 0.52 m across with its outline.
+test "she's a tall figure with a name, and not another dot" {
+  (tab, meter) = under_the_moon()
+  her = tab.bounding_box(role(:img, "You"))
+  expect her.height > 3.0 * 0.52 * meter and her.height > 1.3 * her.width
+}
+
+// Light only falls within the walls, so no dot comes farther west than this one.
+test "the N is on the plan, and clear of a dot on the west wall" {
+  (tab, meter) = under_the_moon()
+  (north, dot) = (tab.bounding_box(css(".north")), tab.bounding_box(css(".moon circle")))
+  expect tab.bounding_box(css(".plan")).x <= north.x
+  expect north.x + north.width < dot.x + dot.width / 2.0 - 0.26 * meter
 }

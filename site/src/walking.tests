@@ -1,5 +1,5 @@
 import test_tabs { BrowserTab, css, wait }
-import ./helpers { enter, on_plan, pixel_of, reading, settle, stand }
+import ./helpers { enter, her_spot, pixel_of, reading, settle, stand }
 import ./rules/space { point }
 
 with test_tabs
@@ -13,10 +13,10 @@ fn hold(tab: BrowserTab, key: Str, time: Duration) {
 test "she walks the way she faces while a key is held, and stops when it's let go" {
   tab = enter()
   hold(tab, each("w", "up"), 600ms)
-  stopped = on_plan(tab, ".you")
+  stopped = her_spot(tab)
   expect ((stopped - on_arrival.at).normalize_or_zero() - heading(on_arrival.yaw)).length() < 0.01
   settle()
-  expect on_plan(tab, ".you") == stopped
+  expect her_spot(tab) == stopped
 }
 
 test "brushing the up arrow doesn't stop her while W is held" {
@@ -24,7 +24,7 @@ test "brushing the up arrow doesn't stop her while W is held" {
   tab.key_down("w")
   tab.press("up")
   wait(600ms)
-  expect on_plan(tab, ".you") != on_arrival.at
+  expect her_spot(tab) != on_arrival.at
 }
 
 test "a held key goes on moving her, whichever other key is pressed and let go" {
@@ -50,7 +50,7 @@ test "a slow frame doesn't carry her through a pillar" {
   _ = stand(tab, spot(8.0, 0.5), Stone.middle_pillar.center)
   tab.set_frame_rate(1)
   hold(tab, "w", 4s)
-  expect 0.5 < on_plan(tab, ".you").y <= 1.38
+  expect 0.5 < her_spot(tab).y <= 1.38
 }
 
 test "the arrow keys turn a dial that has the focus, and don't also move her" {
@@ -58,7 +58,7 @@ test "the arrow keys turn a dial that has the focus, and don't also move her" {
   tab.focus("Day")
   hold(tab, "up", 600ms)
   expect reading(tab, "Day") == "8 April, spring"
-  expect on_plan(tab, ".you") == on_arrival.at
+  expect her_spot(tab) == on_arrival.at
 }
 
 test "a click on the floor walks her there" {
@@ -68,7 +68,7 @@ test "a click on the floor walks her there" {
   tab.pointer_down()
   tab.pointer_up()
   wait(2s)
-  expect on_plan(tab, ".you") == spot(11.0, -1.0)
+  expect her_spot(tab) == spot(11.0, -1.0)
 }
 
 test "a right click on the floor leaves her where she is" {
@@ -77,7 +77,7 @@ test "a right click on the floor leaves her where she is" {
   tab.point_at("Inside the chapel", pixel.x, pixel.y)
   tab.right_click("Inside the chapel")
   wait(2s)
-  expect on_plan(tab, ".you") == on_arrival.at
+  expect her_spot(tab) == on_arrival.at
 }
 
 test "a drag turns her head, and isn't taken for a click" {
@@ -89,7 +89,7 @@ test "a drag turns her head, and isn't taken for a click" {
   tab.pointer_up()
   wait(1s)
   expect tab.attribute(css(".sight"), "transform") != before
-  expect on_plan(tab, ".you") == on_arrival.at
+  expect her_spot(tab) == on_arrival.at
 }
 
 test "a stone is named under the pointer, and a click walks her up to it" {
@@ -100,6 +100,6 @@ test "a stone is named under the pointer, and a click walks her up to it" {
   tab.pointer_down()
   tab.pointer_up()
   wait(3s)
-  expect 2.0 < (on_plan(tab, ".you") - Stone.third_step.center.xy()).length() < 3.0
+  expect 2.0 < (her_spot(tab) - Stone.third_step.center.xy()).length() < 3.0
   expect tab.count(css(".pointed-at")) == 0
 }
