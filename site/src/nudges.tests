@@ -15,6 +15,7 @@ test "nudges give the path, the day and the hour, and end with their riddle" {
   tab.click("Chalk its path for me")
   settle()
   expect color_seen(tab, on_arrival, later.at).g > 190
+  expect tab.has_text(css(".advice"), "until they cross the stone that’s circled in chalk")
 
   tab.click("Tell me the day")
   expect tab.texts(css(".advice")) == ["The builder’s day is 25 March."]

@@ -46,7 +46,7 @@ pub fn advice(riddle: Riddle, given: Nudge?) -> Text {
   date = calendar.date_text(riddle.time.day)
   match given {
     none => "Click the stone, in the chapel or on the plan, to walk to it. Then turn the dials until the light does as the builder says."
-    some(:chalk) => "The dots are the {riddle.figure.title}’s path today. Turn the day until they cross the ringed stone, and then turn the hour."
+    some(:chalk) => "The dots are the {riddle.figure.title}’s path today. Turn the day until they cross the stone that’s circled in chalk, and then turn the hour."
     some(:day) => "The builder’s day is {date}."
     some(:hour) => "The builder’s day is {date}, at {calendar.clock_text(riddle.time.minute)}."
   }
