@@ -1,5 +1,6 @@
 // When a figure's light marks a stone, and the riddles that are made of those times.
 import ./calendar { Feast, Time }
+import ./clues { Clue }
 import ./glass { Figure }
 import ./ivy
 import ./light { Beam, Landing }
@@ -49,7 +50,12 @@ fn intercepts(landing: Landing, beam: Beam, figure: Figure, stone: Stone) -> Boo
 pub data Alignment { figure: Figure, stone: Stone, time: Time }
 
 // Only this file can make a riddle, so there's none anywhere that hasn't been checked.
-pub type Riddle { pub readonly figure: Figure, pub readonly stone: Stone, pub readonly time: Time }
+pub type Riddle {
+  pub readonly figure: Figure,
+  pub readonly stone: Stone,
+  pub readonly time: Time,
+  pub readonly clue: Clue,
+}
   claim is_unobstructed(@figure, @stone, @time)
   // These hold the check itself to account, so that it can't stop looking at the stone or the ivy.
   claim stone_under(@figure, @time) == @stone
@@ -59,7 +65,9 @@ pub type Riddle { pub readonly figure: Figure, pub readonly stone: Stone, pub re
 
 pub fn Riddle.checked(alignment: Alignment) -> Riddle? {
   Alignment { figure, stone, time } = alignment
-  if is_unobstructed(figure, stone, time) { Riddle { figure, stone, time } } else { none }
+  if not is_unobstructed(figure, stone, time) { return none }
+  feast = try calendar.feast_on(time.day)
+  Riddle { figure, stone, time, clue: clues.least(figure, feast, time.minute) }
 }
 
 // The time on a feast when a figure's heart crosses a stone, if it does.

@@ -7,6 +7,7 @@ pub const minutes_in_day = 1440
 // Day 0 is the first of January.
 pub type Day = Int where 0 <= it < days_in_year
 pub type Minute = Int where 0 <= it < minutes_in_day
+pub type Hour = Int where 0 <= it < 24
 
 // A setting of the two dials.
 pub data Time { day: Day, minute: Minute }
@@ -66,6 +67,8 @@ pub table season_of(day: Day) -> Season {
 // The dials are round, so counting past either end comes back in at the other.
 pub fn wrap_day(count: Int) -> Day { count.floor_mod(days_in_year) }
 pub fn wrap_minute(count: Int) -> Minute { count.floor_mod(minutes_in_day) }
+
+pub fn nearest_hour(minute: Minute) -> Hour { (minute + 30) / 60 % 24 }
 
 pub fn feast_on(day: Day) -> Feast? { Feast.all.first_where(feast => feast.day == day) }
 

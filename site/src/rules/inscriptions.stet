@@ -1,20 +1,9 @@
 // The builder's words. A riddle's verse is put together from its alignment, so the two can't drift
 // apart, and the later verses give less away.
 import ./alignment { Riddle }
-import ./calendar { Bell, Day, Feast, Minute }
+import ./calendar { Bell, Hour, Minute }
+import ./clues { Days, Hours }
 import ./glass { Figure }
-
-type DayClue = feast | month | season
-type HourClue = bell | half_of_day
-
-table clues(figure: Figure) -> (DayClue, HourClue) {
-  :bird or :fish => (:feast, :bell)
-  :hare          => (:feast, :half_of_day)
-  :key           => (:month, :bell)
-  :crown         => (:month, :half_of_day)
-  :star          => (:season, :bell)
-  :moon          => (:season, :half_of_day)
-}
 
 table journey(figure: Figure) -> (Str, Str) {
   :bird  => ("leaves her window", "alights on")
@@ -27,10 +16,9 @@ table journey(figure: Figure) -> (Str, Str) {
 }
 
 pub fn verse(riddle: Riddle) -> List<Text> {
-  (day_clue, hour_clue) = clues(riddle.figure)
   (setting_out, arrival) = journey(riddle.figure)
   [
-    "{day_words(day_clue, riddle.time.day)}, {hour_words(hour_clue, riddle.time.minute)},",
+    "{day_words(riddle.clue.days)}, {hour_words(riddle.clue.hours)},",
     "the {riddle.figure.title} {setting_out}",
     "and {arrival} {riddle.stone.title()}.",
   ]
@@ -38,49 +26,42 @@ pub fn verse(riddle: Riddle) -> List<Text> {
 
 // Explains the old names that a verse uses.
 pub fn gloss(riddle: Riddle) -> Text {
-  (day_clue, hour_clue) = clues(riddle.figure)
   var notes = List<Text>()
-  if day_clue == :feast {
-    notes.push("{feast_of(riddle.time.day).title} is {calendar.date_text(riddle.time.day)}.")
+  if riddle.clue.days is :feast(feast) {
+    notes.push("{feast.title} is {calendar.date_text(feast.day)}.")
   }
 
-  if hour_clue == :bell {
-    bell = nearest_bell(riddle.time.minute)
+  if riddle.clue.hours is :bell(hour) {
+    bell = nearest_bell(hour)
     notes.push("{bell.title} is rung at {bell.hour}:00.")
   }
 
   notes.join(" ")
 }
 
-fn feast_of(day: Day) -> Feast { calendar.feast_on(day) else panic("riddles fall on feasts") }
-
-fn day_words(clue: DayClue, day: Day) -> Text {
-  match clue {
-    :feast => "On {feast_of(day).title}"
-    :month => "In {calendar.month_of(day).title}"
-    :season => "On a day in {calendar.season_of(day).name}"
+fn day_words(days: Days) -> Text {
+  match days {
+    :feast(feast) => "On {feast.title}"
+    :month(month) => "In {month.title}"
+    :season(season) => "On a day in {season.name}"
   }
 }
 
-fn hour_words(clue: HourClue, minute: Minute) -> Text {
-  match clue {
-    :bell => bell_words(minute)
-    :half_of_day if (minute - 12 * 60).abs() <= 30 => "with the sun at its height"
-    :half_of_day => if minute < 12 * 60 { "as the sun climbs" } else { "as the sun sinks" }
+fn hour_words(hours: Hours) -> Text {
+  match hours {
+    :bell(hour) if hour % 3 == 0 => "about {nearest_bell(hour).title}"
+    :bell(hour) if hour % 3 == 1 => "an hour past {nearest_bell(hour).title}"
+    :bell(hour) => "an hour before {nearest_bell(hour).title}"
+    :climbing => "as the sun climbs"
+    :height => "with the sun at its height"
+    :sinking => "as the sun sinks"
   }
 }
 
 // The time to the nearest hour, as the builder would have told it.
-pub fn bell_words(minute: Minute) -> Text {
-  bell = nearest_bell(minute)
-  match (minute + 30) / 60 % 3 {
-    0 => "about {bell.title}"
-    1 => "an hour past {bell.title}"
-    else => "an hour before {bell.title}"
-  }
-}
+pub fn bell_words(minute: Minute) -> Text { hour_words(clues.by_bell(minute)) }
 
-fn nearest_bell(minute: Minute) -> Bell { Bell.all[(minute + 90) / 180 % Bell.all.size] }
+fn nearest_bell(hour: Hour) -> Bell { Bell.all[(hour + 1) / 3 % Bell.all.size] }
 
 // What's hidden behind each figure's stone. Together they make a letter.
 pub table message(figure: Figure) -> Str {

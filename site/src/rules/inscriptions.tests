@@ -1,6 +1,6 @@
 import time
 import ./alignment { Alignment }
-import ./calendar { Time }
+import ./calendar { Day, Feast, Month, Season, Time }
 import ./guidance
 import ./stones { Stone }
 
@@ -96,9 +96,9 @@ fn fits_day(words: Str, day: Day) -> Bool {
 
 fn fits_minute(words: Str, minute: Minute) -> Bool {
   (bell, hours_later) = match words.split(' ').list() {
-    ["as", "the", "sun", "climbs"] => return minute < 12 * 60
-    ["as", "the", "sun", "sinks"] => return minute > 12 * 60
-    ["with", "the", "sun", "at", "its", "height"] => ("Sext", 0)
+    ["as", "the", "sun", "climbs"] => return minute < 11 * 60 + 30
+    ["as", "the", "sun", "sinks"] => return minute > 12 * 60 + 30
+    ["with", "the", "sun", "at", "its", "height"] => return 11 * 60 + 30 <= minute <= 12 * 60 + 30
     ["about", name] => (name, 0)
     ["an", "hour", "past", name] => (name, 1)
     ["an", "hour", "before", name] => (name, -1)
@@ -107,7 +107,7 @@ fn fits_minute(words: Str, minute: Minute) -> Bool {
 
   hour = hour_of(bell) else return false
   late_by = (minute - (hour + hours_later) * 60).floor_mod(24 * 60)
-  min(late_by, 24 * 60 - late_by) <= 30
+  late_by <= 29 or late_by >= 24 * 60 - 30
 }
 
 fn clues_in(posed: Riddle) -> (Text, Text) {
@@ -143,12 +143,30 @@ test "every riddle's nudges give its own day and hour" {
 
 // Moving a stone can make a riddle of a time that none has today.
 test "each kind of clue is true on every day, and at every minute" {
-  for feast in Feast.all { expect fits_day(day_words(:feast, feast.day), feast.day) }
+  for feast in Feast.all { expect fits_day(day_words(:feast(feast)), feast.day) }
   for day in 0..365 {
-    expect fits_day(day_words(:month, day), day) and fits_day(day_words(:season, day), day)
+    expect fits_day(day_words(:month(calendar.month_of(day))), day)
+    expect fits_day(day_words(:season(calendar.season_of(day))), day)
   }
 
   for minute in 0..24 * 60 {
-    expect HourClue.all.all(clue => fits_minute(hour_words(clue, minute), minute))
+    expect fits_minute(hour_words(clues.by_bell(minute)), minute)
+    expect fits_minute(hour_words(clues.by_sun(minute)), minute)
+  }
+}
+
+test "a clue allows just the days and the minutes that its words do" {
+  all_days = Feast.all.map(feast => Days.feast(feast))
+    + Month.all.map(month => Days.month(month))
+    + Season.all.map(season => Days.season(season))
+  for days in all_days {
+    for day in 0..365 { expect days.has(day) == fits_day(day_words(days), day) }
+  }
+
+  all_hours = List.filled_by(24, hour => Hours.bell(hour)) + [Hours.climbing, :height, :sinking]
+  for hours in all_hours {
+    for minute in 0..24 * 60 {
+      expect hours.has(minute) == fits_minute(hour_words(hours), minute)
+    }
   }
 }

@@ -1,0 +1,69 @@
+// What a verse tells of its alignment, and which days, hours and stones that allows.
+import ./calendar { Day, Feast, Hour, Minute, Month, Season, Time }
+import ./chapel { Part }
+import ./glass { Figure }
+import ./stones { Stone }
+
+pub type Days = feast(Feast) | month(Month) | season(Season)
+pub type Hours = bell(Hour) | climbing | height | sinking
+
+pub table Setting | title: Str {
+  floor           | "the floor"
+  steps           | "the steps"
+  pillar          | "a pillar"
+  wall            | "a wall"
+}
+
+// A clue with no setting allows any stone.
+pub data Clue { days: Days, hours: Hours, setting: Setting? = none }
+
+pub fn Days.has(self, day: Day) -> Bool {
+  match self {
+    :feast(feast) => day == feast.day
+    :month(month) => calendar.month_of(day) == month
+    :season(season) => calendar.season_of(day) == season
+  }
+}
+
+pub fn Hours.has(self, minute: Minute) -> Bool { self == by_bell(minute) or self == by_sun(minute) }
+
+pub fn by_bell(minute: Minute) -> Hours { :bell(calendar.nearest_hour(minute)) }
+
+pub fn by_sun(minute: Minute) -> Hours {
+  if (minute - 12 * 60).abs() <= 30 { return :height }
+  if minute < 12 * 60 { :climbing } else { :sinking }
+}
+
+table setting_of(part: Part) -> Setting? {
+  :floor     => :floor
+  :steps     => :steps
+  :pillar(_) => :pillar
+  :wall(_)   => :wall
+  else       => none
+}
+
+pub type Miss = day | hour | setting
+
+// The first thing that's wrong with seeing the figure on this stone at this time.
+pub fn Clue.miss(self, stone: Stone, time: Time) -> Miss? {
+  if not @days.has(time.day) { return :day }
+  if not @hours.has(time.minute) { return :hour }
+  if @setting is not none and @setting != setting_of(stone.part) { return :setting }
+  none
+}
+
+pub fn Clue.allows(self, stone: Stone, time: Time) -> Bool { @miss(stone, time) is none }
+
+// The least that a figure's verse tells. The later figures give less away.
+pub fn least(figure: Figure, feast: Feast, minute: Minute) -> Clue {
+  days: Days = match figure {
+    :bird | :fish | :hare => :feast(feast)
+    :key | :crown => :month(calendar.month_of(feast.day))
+    :star | :moon => :season(calendar.season_of(feast.day))
+  }
+
+  Clue {
+    days,
+    hours: if figure is :hare | :crown | :moon { by_sun(minute) } else { by_bell(minute) },
+  }
+}

@@ -1,0 +1,36 @@
+fn days_in(days: Days) -> List<Int> { List.filled_by(365, day => day).filter(day => days.has(day)) }
+
+// The first and the last minute that are allowed, and how many are.
+fn minutes_in(hours: Hours) -> (Text, Text, Int) {
+  allowed = List.filled_by(1440, minute => minute).filter(minute => hours.has(minute))
+  (calendar.clock_text(allowed[0]), calendar.clock_text(allowed[allowed.size - 1]), allowed.size)
+}
+
+test "bell words and the sun's height allow just their own minutes" {
+  expect minutes_in(:bell(9)) == ("8:30", "9:29", 60)
+  expect minutes_in(:bell(12)) == ("11:30", "12:29", 60)
+  expect minutes_in(:bell(0)) == ("0:00", "23:59", 60)
+  expect minutes_in(:climbing) == ("0:00", "11:29", 690)
+  expect minutes_in(:height) == ("11:30", "12:30", 61)
+  expect minutes_in(:sinking) == ("12:31", "23:59", 689)
+}
+
+test "a feast, a month and a season allow just their own days" {
+  expect days_in(:feast(:lady_day)) == [83]
+  expect days_in(:month(:january)) == List.filled_by(31, day => day)
+  expect days_in(:season(:spring)) == List.filled_by(92, day => 59 + day)
+}
+
+test "the day is wrong before the hour, and the hour before the setting" {
+  clue = Clue { days: :season(:summer), hours: :bell(17), setting: :floor }
+  expect clue.miss(:first_step, Time { day: 243, minute: 17 * 60 + 30 }) == some(:day)
+  expect clue.miss(:first_step, Time { day: 242, minute: 17 * 60 + 30 }) == some(:hour)
+  expect clue.miss(:first_step, Time { day: 242, minute: 17 * 60 + 29 }) == some(:setting)
+  expect clue.miss(:floor_east, Time { day: 242, minute: 17 * 60 + 29 }) is none
+}
+
+test "the altar and the tomb are in no setting" {
+  (stone, setting) = (each(Stone.altar, Stone.tomb), each(Setting.all))
+  (clue, time) = (Clue { days: :month(:january), hours: :climbing }, Time { day: 0, minute: 0 })
+  expect clue.allows(stone, time) and not Clue { ..clue, setting }.allows(stone, time)
+}
