@@ -48,7 +48,12 @@ pub fn on_plan(tab: BrowserTab, selector: Str) -> Spot {
 // Where the plan shows her.
 pub fn her_spot(tab: BrowserTab) -> Spot {
   moved = tab.attribute(css(".you"), "transform") else panic("she isn't on the plan")
-  [x, y] = moved.replace("translate(", "").replace(")", "").split(' ').list().filter_map(number => number.to_float())
+  [x, y] = moved
+      .replace("translate(", "")
+      .replace(")", "")
+      .split(' ')
+      .list()
+      .filter_map(number => number.to_float())
     else panic("that isn't a place")
   spot(x, -y)
 }

@@ -1,5 +1,5 @@
 // When a figure's light marks a stone, and the riddles that are made of those times.
-import ./calendar { Feast, Time }
+import ./calendar { Day, Feast, Minute, Time, days_in_year, minutes_in_day }
 import ./clues { Clue }
 import ./glass { Figure }
 import ./ivy
@@ -66,8 +66,52 @@ pub type Riddle {
 pub fn Riddle.checked(alignment: Alignment) -> Riddle? {
   Alignment { figure, stone, time } = alignment
   if not is_unobstructed(figure, stone, time) { return none }
+  Riddle { figure, stone, time, clue: try clue_for(figure, stone, time) }
+}
+
+// The loosest clue that leaves no doubt about the stone.
+fn clue_for(figure: Figure, stone: Stone, time: Time) -> Clue? {
   feast = try calendar.feast_on(time.day)
-  Riddle { figure, stone, time, clue: clues.least(figure, feast, time.minute) }
+  loosest = clues.least(figure, feast, time.minute)
+  if clues.is_lesson(figure) { return loosest }
+  clues.ever_closer(loosest, stone, feast, time.minute)
+    .first_where(clue => not has_rival(figure, stone, clue))
+}
+
+// Whether any other stone has a moment that fits.
+fn has_rival(figure: Figure, stone: Stone, clue: Clue) -> Bool {
+  for day in 0..days_in_year {
+    if not clue.days.has(day) { continue }
+    if Stone.all.any(other => other != stone and fits_on(day, figure, other, clue)) { return true }
+  }
+
+  false
+}
+
+fn fits_on(day: Day, figure: Figure, stone: Stone, clue: Clue) -> Bool {
+  minutes_near(figure, stone, day).any(minute => {
+    time = Time { day, minute }
+    clue.allows(stone, time) and stone_under(figure, time) == stone
+  })
+}
+
+// The minutes when a figure's ray would pass near a stone if nothing stopped it. Following only
+// those rays makes it quick to search a whole season.
+fn minutes_near(figure: Figure, stone: Stone, day: Day) -> List<Minute> {
+  to_window = windows.plane_of(figure).origin - stone.center
+  (nearest, reach) = (sun.minute_nearest(to_window), stone.extent().length() + 0.01)
+  var near = List<Minute>()
+
+  // The ray only gets farther from the stone on either side of its nearest minute.
+  for (start, way) in [(nearest, 1), (nearest - 1, -1)] {
+    for count in 0..minutes_in_day / 2 {
+      minute = calendar.wrap_minute(start + way * count)
+      if to_window.cross(sun.direction(Time { day, minute })).length() > reach { break }
+      near.push(minute)
+    }
+  }
+
+  near
 }
 
 // The time on a feast when a figure's heart crosses a stone, if it does.

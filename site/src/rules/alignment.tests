@@ -101,3 +101,19 @@ test "on any day, the check refuses an alignment if a single ray of the figure i
 
   expect passed > 100 and stopped > 100
 }
+
+// The minutes are five apart, and start one later each day.
+test "whenever a figure is on a stone, the search for rivals counts that minute as near" {
+  set_time_limit(120s)
+  figure = each(Figure.all[2..])
+  var on_stones = 0
+  for day in 0..365 {
+    for minute in day % 5..1440 by 5 {
+      stone = stone_under(figure, Time { day, minute }) else continue
+      on_stones += 1
+      expect minutes_near(figure, stone, day).has(minute)
+    }
+  }
+
+  expect on_stones > 300
+}

@@ -54,6 +54,9 @@ pub fn Clue.miss(self, stone: Stone, time: Time) -> Miss? {
 
 pub fn Clue.allows(self, stone: Stone, time: Time) -> Bool { @miss(stone, time) is none }
 
+// The bird and the fish teach the game, so their verses name their stones.
+pub fn is_lesson(figure: Figure) -> Bool { figure is :bird | :fish }
+
 // The least that a figure's verse tells. The later figures give less away.
 pub fn least(figure: Figure, feast: Feast, minute: Minute) -> Clue {
   days: Days = match figure {
@@ -66,4 +69,24 @@ pub fn least(figure: Figure, feast: Feast, minute: Minute) -> Clue {
     days,
     hours: if figure is :hare | :crown | :moon { by_sun(minute) } else { by_bell(minute) },
   }
+}
+
+// A clue, and then what it becomes as one more thing is told: the bell, the setting, the month and
+// the feast. Telling what's already told or implied leaves it as it was.
+pub fn ever_closer(loosest: Clue, stone: Stone, feast: Feast, minute: Minute) -> List<Clue> {
+  with_bell = Clue { ..loosest, hours: by_bell(minute) }
+  with_setting = Clue { ..with_bell, setting: setting_of(stone.part) }
+  month: Days = if loosest.days is :season(_) {
+    :month(calendar.month_of(feast.day))
+  } else {
+    loosest.days
+  }
+
+  [
+    loosest,
+    with_bell,
+    with_setting,
+    Clue { ..with_setting, days: month },
+    Clue { ..with_setting, days: :feast(feast) },
+  ]
 }

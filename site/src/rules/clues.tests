@@ -34,3 +34,17 @@ test "the altar and the tomb are in no setting" {
   (clue, time) = (Clue { days: :month(:january), hours: :climbing }, Time { day: 0, minute: 0 })
   expect clue.allows(stone, time) and not Clue { ..clue, setting }.allows(stone, time)
 }
+
+// No riddle today gets from a season as far as its month, but moving a stone could change that.
+test "a season gives way to the month before the feast, and a feast never gives way" {
+  (feast, minute) = (Feast.dunstan, 5 * 60 + 37)
+  expect ever_closer(least(:moon, feast, minute), :west_wall, feast, minute) == [
+    Clue { days: :season(:spring), hours: :climbing },
+    Clue { days: :season(:spring), hours: :bell(6) },
+    Clue { days: :season(:spring), hours: :bell(6), setting: :wall },
+    Clue { days: :month(:may), hours: :bell(6), setting: :wall },
+    Clue { days: :feast(:dunstan), hours: :bell(6), setting: :wall },
+  ]
+  expect ever_closer(least(:hare, feast, minute), :west_wall, feast, minute)
+    .all(clue => clue.days == :feast(feast))
+}

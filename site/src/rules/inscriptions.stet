@@ -2,25 +2,31 @@
 // apart, and the later verses give less away.
 import ./alignment { Riddle }
 import ./calendar { Bell, Hour, Minute }
-import ./clues { Days, Hours }
+import ./clues { Days, Hours, Setting }
 import ./glass { Figure }
 
 table journey(figure: Figure) -> (Str, Str) {
   :bird  => ("leaves her window", "alights on")
   :fish  => ("slips the ivy’s net", "swims to")
-  :hare  => ("has no leaves to hide in", "bolts to")
-  :key   => ("goes looking for its lock", "turns in")
-  :crown => ("is lifted from the east", "laid on")
-  :star  => ("falls out of the west", "burns on")
-  :moon  => ("wakes in the sunless north", "sails to")
+  :hare  => ("has no leaves to hide in", "bolts for cover")
+  :key   => ("goes looking for its lock", "finds it waiting")
+  :crown => ("is lifted from the east", "laid gently down")
+  :star  => ("falls out of the west", "lies burning")
+  :moon  => ("wakes in the sunless north", "sails to her harbor")
 }
 
 pub fn verse(riddle: Riddle) -> List<Text> {
   (setting_out, arrival) = journey(riddle.figure)
+  place = if clues.is_lesson(riddle.figure) {
+    " {riddle.stone.title()}"
+  } else {
+    setting_words(riddle.clue.setting)
+  }
+
   [
     "{day_words(riddle.clue.days)}, {hour_words(riddle.clue.hours)},",
     "the {riddle.figure.title} {setting_out}",
-    "and {arrival} {riddle.stone.title()}.",
+    "and {arrival}{place}.",
   ]
 }
 
@@ -56,6 +62,10 @@ fn hour_words(hours: Hours) -> Text {
     :height => "with the sun at its height"
     :sinking => "as the sun sinks"
   }
+}
+
+fn setting_words(told: Setting?) -> Text {
+  if told is some(setting) { " on {setting.title}" } else { "" }
 }
 
 // The time to the nearest hour, as the builder would have told it.

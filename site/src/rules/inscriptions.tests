@@ -2,7 +2,9 @@ import time
 import ./alignment { Alignment }
 import ./calendar { Day, Feast, Month, Season, Time }
 import ./guidance
-import ./stones { Stone }
+import ./light
+import ./quest { Quest }
+import ./stones { Mark, Stone }
 
 fn riddle(figure: Figure, stone: Stone, day: Int, minute: Int) -> Riddle {
   Riddle.checked(Alignment { figure, stone, time: Time { day, minute } }) else panic("obstructed")
@@ -11,6 +13,8 @@ fn riddle(figure: Figure, stone: Stone, day: Int, minute: Int) -> Riddle {
 fn all_riddles() -> List<Riddle> {
   alignment.survey().filter_map(found => Riddle.checked(found))
 }
+
+fn is_later(posed: Riddle) -> Bool { posed.figure is not :bird | :fish }
 
 test "the first verse gives the feast and the hour" {
   first = riddle(:bird, :second_step, 83, 14 * 60 + 55)
@@ -24,18 +28,36 @@ test "the first verse gives the feast and the hour" {
 
 test "later verses give less" {
   expect verse(riddle(:key, :north_wall, 354, 670))[0] == "In December, an hour before Sext,"
-  expect verse(riddle(:crown, :floor_middle, 212, 419))[0] == "In August, as the sun climbs,"
   expect verse(riddle(:hare, :floor_by_door, 83, 727))[0]
     == "On Lady Day, with the sun at its height,"
   last = riddle(:moon, :east_wall, 174, 18 * 60 + 26)
   expect verse(last)[0] == "On a day in summer, as the sun sinks," and gloss(last) == ""
 }
 
-test "every verse names its own figure and stone, and no other" {
+// A chain's verse for a figure, with its first and last lines and its gloss run together.
+fn told(seed: Int, figure: Figure) -> Text {
+  posed = Quest(seed, Int(figure)).current() else panic("a chain has seven riddles")
+  "{verse(posed)[0]} … {verse(posed)[2]} ({gloss(posed)})"
+}
+
+test told {
+  842, :hare          => "On Lady Day, with the sun at its height, … and bolts for cover. (Lady Day is 25 March.)"
+  842, :key           => "In January, an hour past Terce, … and finds it waiting. (Terce is rung at 9:00.)"
+  842, :crown         => "In September, about Terce, … and laid gently down. (Terce is rung at 9:00.)"
+  842, :star          => "On a day in summer, an hour before Vespers, … and lies burning on the floor. (Vespers is rung at 18:00.)"
+  842, :moon          => "On a day in spring, as the sun climbs, … and sails to her harbor. ()"
+  0, :hare            => "On Candlemas, an hour past Sext, … and bolts for cover on a pillar. (Candlemas is 2 February. Sext is rung at 12:00.)"
+  999_999_999, :key   => "In January, an hour before Sext, … and finds it waiting on a wall. (Sext is rung at 12:00.)"
+  999_999_999, :crown => "On Lammas, an hour past Prime, … and laid gently down on the floor. (Lammas is 1 August. Prime is rung at 6:00.)"
+}
+
+test "every verse names its own figure and no other, and only the first two name a stone or a mark" {
   for posed in all_riddles() {
     words = verse(posed).join(" ")
     expect Figure.all.filter(figure => words.contains(figure.name)) == [posed.figure]
-    expect Stone.all.filter(stone => words.contains(stone.title())) == [posed.stone]
+    named: List<Stone> = if is_later(posed) { [] } else { [posed.stone] }
+    expect Stone.all.filter(stone => words.contains(stone.title())) == named
+    expect Mark.all.filter(mark => words.contains(" {mark.name}")) == named.map(stone => stone.mark)
   }
 }
 
@@ -169,4 +191,88 @@ test "a clue allows just the days and the minutes that its words do" {
       expect hours.has(minute) == fits_minute(hour_words(hours), minute)
     }
   }
+}
+
+// What follows is a slow model of the search, which goes by a verse's words and follows every ray.
+data Words { day: Text, hour: Text, setting: Text = "" }
+
+fn words_in(posed: Riddle) -> Words {
+  (day, hour) = clues_in(posed)
+  setting = verse(posed)[2].cut_text(" on ").1 else ""
+  Words { day, hour, setting: setting.replace(".", "") }
+}
+
+fn setting_named(stone: Stone) -> Text {
+  endings: List<(Text, Text)> = [
+    ("floor", "the floor"), ("step", "the steps"), ("pillar", "a pillar"), ("wall", "a wall"),
+  ]
+  endings.first_where(((ending, _)) => stone.title().ends_with(ending))?.1 else ""
+}
+
+// The stone of each moment in the year that fits.
+fn moments_that_fit(figure: Figure, words: Words) -> List<Stone> {
+  minutes =
+    List.filled_by(24 * 60, minute => minute).filter(minute => fits_minute(words.hour, minute))
+  var found = List<Stone>()
+  for day in 0..365 {
+    if not fits_day(words.day, day) { continue }
+    for minute in minutes {
+      :lands(hit) = light.fate(figure, Time { day, minute }) else continue
+      stone = stones.struck_by(hit) else continue
+      if words.setting == "" or words.setting == setting_named(stone) { found.push(stone) }
+    }
+  }
+
+  found
+}
+
+fn stones_that_fit(figure: Figure, words: Words) -> List<Stone> {
+  found = moments_that_fit(figure, words)
+  Stone.all.filter(stone => found.has(stone))
+}
+
+test "from the hare on, every verse has exactly one answer in the whole year" {
+  set_time_limit(120s)
+  posed = each(all_riddles().filter(is_later))
+  expect stones_that_fit(posed.figure, words_in(posed)) == [posed.stone]
+}
+
+test "from the hare on, every verse tells just as much as it takes, in order" {
+  set_time_limit(120s)
+  posed = each(all_riddles().filter(is_later))
+  (names, minute) = (names_of(posed.time.day), posed.time.minute)
+  feast =
+    Feast.all.first_where(feast => date_of(feast.title) == names.date) else panic("it's a feast")
+  (on_feast, in_month) = ("On {feast.title}", "In {names.month}")
+  by_sun = ["as the sun climbs", "with the sun at its height", "as the sun sinks"].first_where(
+    words => fits_minute(words, minute)
+  ) else panic("the sun does one of them")
+  var words = match posed.figure {
+    :hare => Words { day: on_feast, hour: by_sun }
+    :key => Words { day: in_month, hour: bell_words(minute) }
+    :crown => Words { day: in_month, hour: by_sun }
+    :star => Words { day: "On a day in {names.season}", hour: bell_words(minute) }
+    else => Words { day: "On a day in {names.season}", hour: by_sun }
+  }
+
+  for step in 1..=4 {
+    if stones_that_fit(posed.figure, words).size == 1 { break }
+    match step {
+      1 => words.hour = bell_words(minute)
+      2 => words.setting = setting_named(posed.stone)
+      3 => if words.day != on_feast { words.day = in_month }
+      else => words.day = on_feast
+    }
+  }
+
+  expect words_in(posed) == words
+}
+
+test "with less told, more stones fit" {
+  set_time_limit(120s)
+  expect stones_that_fit(:crown, Words { day: "In September", hour: "as the sun climbs" }).size == 6
+  summer_evening = Words { day: "On a day in summer", hour: "an hour before Vespers" }
+  expect stones_that_fit(:star, summer_evening).size == 4
+  candlemas = moments_that_fit(:hare, Words { day: "On Candlemas", hour: "an hour past Sext" })
+  expect candlemas.filter(stone => stone != :west_pillar) == [:tomb]
 }

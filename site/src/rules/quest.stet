@@ -13,7 +13,12 @@ import ./visitor { Visitor }
 pub const riddle_count = 7
 pub type Count = Int where 0 <= it <= riddle_count
 
-const alignments: List<Alignment> = alignment.survey()
+// Finding a riddle's clue takes a search, so they're all made when the page is built. Alignments
+// that make no riddle keep their places, since a seed's chain depends on how the list shuffles.
+data Choice { alignment: Alignment, riddle: Riddle? }
+
+const all_choices: List<Choice> =
+  alignment.survey().map(found => Choice { alignment: found, riddle: Riddle.checked(found) })
 
 pub type Quest { riddles: List<Riddle>, pub readonly solved: Count }
   claim @riddles.size == riddle_count
@@ -55,10 +60,10 @@ fn draw_chain(edit luck: Rng) -> List<Riddle>? {
 }
 
 fn draw_riddle(position: Int, edit luck: Rng) -> Riddle? {
-  var choices = alignments.filter(choice => suits(choice, position))
+  var choices = all_choices.filter(choice => suits(choice.alignment, position))
   luck.shuffle(edit choices)
   for choice in choices {
-    if Riddle.checked(choice) is some(riddle) { return riddle }
+    if choice.riddle is some(riddle) { return riddle }
   }
 
   none
