@@ -69,6 +69,11 @@ pub fn Riddle.checked(alignment: Alignment) -> Riddle? {
   Riddle { figure, stone, time, clue: try clue_for(figure, stone, time) }
 }
 
+// Whether the figure is on its stone at a moment that fits. In a lesson, any moment does.
+pub fn Riddle.is_answered_at(self, time: Time) -> Bool {
+  stone_under(@figure, time) == @stone and (clues.is_lesson(@figure) or @clue.allows(@stone, time))
+}
+
 // The loosest clue that leaves no doubt about the stone.
 fn clue_for(figure: Figure, stone: Stone, time: Time) -> Clue? {
   feast = try calendar.feast_on(time.day)

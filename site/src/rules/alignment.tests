@@ -65,6 +65,13 @@ test "every riddle's alignment lasts long enough that the dial's steps can't ski
     for minute in riddle.time.minute - 2..=riddle.time.minute + 2 {
       expect stone_under(riddle.figure, Time { ..riddle.time, minute }) == riddle.stone
     }
+
+    // The hour dial's step is two minutes, so two in a row have to fit.
+    expect riddle.is_answered_at(riddle.time)
+    expect [-1, 1].any(shift => riddle.is_answered_at(Time {
+      ..riddle.time,
+      minute: riddle.time.minute + shift,
+    }))
   }
 }
 

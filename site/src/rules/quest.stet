@@ -104,10 +104,11 @@ pub fn Quest.behind(self, stone: Stone) -> Find? {
   Find { answered: @riddles[position], next: @riddles.get(position + 1) }
 }
 
-// Whether the visitor is watching the current riddle's figure rest on its stone.
+// Whether the visitor is watching the current riddle's figure rest on its stone, at a moment that
+// fits.
 pub fn Quest.is_witnessed(self, time: Time, visitor: Visitor) -> Bool {
   riddle = @current() else return false
-  stone_under(riddle.figure, time) == riddle.stone and visitor.is_watching(riddle.stone)
+  riddle.is_answered_at(time) and visitor.is_watching(riddle.stone)
 }
 
 // Opens the current riddle's stone if she's witnessing its alignment, and returns that stone.
@@ -119,9 +120,13 @@ pub fn Quest.witness(edit self, time: Time, visitor: Visitor) -> Stone? {
   claim every stone: Stone { @is_open(stone) == (old @is_open(stone) or result == stone) }
   claim if result is some(stone) { not old @is_open(stone) and visitor.is_watching(stone) }
 
-  // It opens when the riddle's own figure is seen on the riddle's own stone, and only then.
+  // It opens when the riddle's own figure is seen on the riddle's own stone, and only then. From
+  // the hare on, the verse also has to allow the moment.
   claim if old @current() is some(riddle) {
-    if stone_under(riddle.figure, time) == riddle.stone and visitor.is_watching(riddle.stone) {
+    is_allowed = riddle.figure is :bird | :fish or riddle.clue.allows(riddle.stone, time)
+    if is_allowed
+        and stone_under(riddle.figure, time) == riddle.stone
+        and visitor.is_watching(riddle.stone) {
       result == riddle.stone
     } else {
       result is none

@@ -27,6 +27,29 @@ test "a later riddle can't be answered early, nor the first from afar" {
   expect quest.witness(first_time, on_arrival) is none
 }
 
+test "in the first chain, the bird opens her stone on any day, and the rest only when it fits" {
+  (figure, stone, day, hour, minute, opens) = each(
+    (Figure.bird, Stone.second_step, 260, 15, 0, true),    // 18 September
+    (Figure.fish, Stone.tomb, 33, 12, 0, true),            // The day after Candlemas
+    (Figure.hare, Stone.floor_by_door, 82, 12, 7, false),  // 24 March
+    (Figure.hare, Stone.floor_by_door, 83, 12, 7, true),
+    (Figure.key, Stone.north_wall, 12, 11, 10, false),    // 13 January
+    (Figure.key, Stone.east_pillar, 354, 10, 22, false),  // 21 December
+    (Figure.key, Stone.east_pillar, 19, 10, 22, true),    // 20 January
+    (Figure.key, Stone.east_pillar, 12, 10, 29, true),
+    (Figure.key, Stone.east_pillar, 12, 10, 30, false),
+    (Figure.crown, Stone.north_wall, 271, 9, 18, true),   // 29 September
+    (Figure.star, Stone.first_step, 232, 16, 48, false),  // 21 August
+    (Figure.star, Stone.floor_east, 212, 16, 47, true),   // 1 August
+    (Figure.moon, Stone.west_wall, 138, 5, 37, true),     // 19 May
+  )
+
+  time = Time { day, minute: hour * 60 + minute }
+  var quest = Quest(842, Int(figure))
+  expect stone_under(figure, time) == stone
+  expect quest.witness(time, watching(stone)) == if opens { some(stone) } else { none }
+}
+
 test "different seeds give different chains" {
   chains = List.filled_by(20, seed => Quest(seed, 0).riddles.map(riddle => riddle.stone))
   expect Set.of(chains).size > 15
