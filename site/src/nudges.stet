@@ -17,12 +17,13 @@ pub live given: Nudge? = match @latest {
 live today = hours.time.day
 
 pub live chalk: List<Point> = match pilgrimage.chain.current() {
-  some(riddle) if @given is not none => guidance.chalk_dots(riddle, @today)
+  some(riddle) if @given is not none =>
+    guidance.chalk_dots(riddle.figure, guidance.stone_told(riddle, @given), @today)
   else => []
 }
 
 pub view Nudges(riddle: Riddle) {
-  live next = guidance.nudge_after(@given)
+  live next = guidance.nudge_after(riddle.figure, @given)
 
   <p class="advice" role="status">{guidance.advice(riddle, @given)}</p>
   <button

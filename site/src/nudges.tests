@@ -1,9 +1,10 @@
-import test_tabs { css }
-import ./helpers { color_seen, enter, is_shade, settle, stand, verse }
+import test_tabs { BrowserTab, css, wait }
+import ./helpers { color_seen, enter, is_shade, open_stones, set_dials, settle, stand, verse }
 import ./rules/chapel
 import ./rules/light
 import ./rules/calendar { Time }
-import ./rules/space { spot }
+import ./rules/space { point, spot }
+import ./rules/stones { Stone }
 import ./rules/visitor { on_arrival }
 
 with test_tabs
@@ -21,6 +22,7 @@ test "nudges give the path, the day and the hour, and end with their riddle" {
   expect tab.texts(css(".advice")) == ["The builder’s day is 25 March."]
   tab.click("Tell me the hour")
   expect tab.texts(css(".advice")) == ["The builder’s day is 25 March, at 14:55."]
+  expect tab.is_disabled("That’s all there is to tell")
 
   tab.store(:local, "progress", `{"seed":842,"solved":1}`)
   settle()
@@ -45,4 +47,74 @@ test "a new chain starts without nudges, even if its first riddle is the same" {
   before = verse(tab)
   tab.store(:local, "progress", `{"seed":206,"solved":0}`)
   expect verse(tab) == before and tab.is_visible("Chalk its path for me")
+}
+
+// How many of the plan's chalk dots are within 0.55 m of a stone's middle. Its ring has 24.
+fn dots_near(tab: BrowserTab, stone: Stone) -> Int {
+  path = tab.attribute(css(".chalk"), "d") else ""
+  path.split('M').list().count(dot => {
+    [x, y, _] = dot.words().list().filter_map(number => number.to_float()) else return false
+    (spot(x, -y) - stone.center.xy()).length() < 0.55
+  })
+}
+
+test "the bird's stone is circled by her first nudge" {
+  tab = enter()
+  set_dials(tab, 354, 0, 0)
+  tab.click("Chalk its path for me")
+  expect dots_near(tab, :second_step) == 24
+}
+
+test "in an old save at the key, only the fourth nudge names and circles the stone" {
+  set_time_limit(120s)
+  tab = enter()
+  tab.store(:local, "progress", `{"seed":842,"solved":3}`)
+  tab.reload()
+  expect open_stones(tab) == 3
+    and verse(tab).starts_with("In January, an hour past Terce, the golden key")
+  for stone in [
+    "the spiral on the second step",
+    "the spiral on the tomb",
+    "the arrow on the floor",
+  ] {
+    expect tab.count(css(".stone.open[aria-label='Walk to {stone}']")) == 1
+  }
+
+  walker = stand(tab, spot(12.0, 0.0), Stone.east_pillar.center)
+  on_ring = Stone.east_pillar.center + point(0.038, 0.0, 0.357)  // One of the ring's two top dots.
+  set_dials(tab, 174, 0, 0)
+  for (request, advice) in [
+    (
+      "Chalk its path for me",
+      "The dots are the golden key’s path today. On the verse’s days, see which marked stones they cross, and then try the hour.",
+    ),
+    ("Tell me the day", "The builder’s day is 13 January."),
+    ("Tell me the hour", "The builder’s day is 13 January, at 10:22."),
+  ] {
+    tab.click(request)
+    settle()
+    expect tab.texts(css(".advice")) == [advice]
+    expect tab.attribute(css(".chalk"), "d") != "" and dots_near(tab, :east_pillar) == 0
+    expect is_shade(color_seen(tab, walker, on_ring))
+  }
+
+  tab.click("Tell me the stone")
+  settle()
+  expect tab.texts(css(".advice")) == [
+    "The builder’s day is 13 January, at 10:22. His stone is the arrow on a pillar, circled in chalk.",
+  ]
+  expect dots_near(tab, :east_pillar) == 24 and color_seen(tab, walker, on_ring).g > 190
+  expect tab.is_disabled("That’s all there is to tell")
+
+  // The moment must still fit.
+  set_dials(tab, 354, 10, 22)
+  wait(4s)
+  expect open_stones(tab) == 3
+  set_dials(tab, 12, 10, 22)
+  wait(4s)
+  tab.click("Walk on")
+  expect tab.attribute(css(".chalk"), "d") == ""
+  set_dials(tab, 174, 0, 0)
+  tab.click("Chalk its path for me")
+  expect dots_near(tab, :north_wall) == 0
 }

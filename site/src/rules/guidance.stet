@@ -2,6 +2,8 @@
 import ./alignment { Riddle }
 import ./calendar { Day, Time, minutes_in_day }
 import ./chapel { Hit }
+import ./clues
+import ./glass { Figure }
 import ./light
 import ./polygon
 import ./space { Point, spot }
@@ -33,33 +35,48 @@ pub table Nudge | request: Str {
   chalk         | "Chalk its path for me"
   day           | "Tell me the day"
   hour          | "Tell me the hour"
+  stone         | "Tell me the stone"
 }
 
-pub table nudge_after(given: Nudge?) -> Nudge? {
-  none         => :chalk
-  some(:chalk) => :day
-  some(:day)   => :hour
-  some(:hour)  => none
+pub fn nudge_after(figure: Figure, given: Nudge?) -> Nudge? {
+  match given {
+    none => :chalk
+    some(:chalk) => :day
+    some(:day) => :hour
+    some(:hour) if not clues.is_lesson(figure) => :stone
+    else => none
+  }
+}
+
+// The riddle's stone, if its verse or a nudge has named it.
+pub fn stone_told(riddle: Riddle, given: Nudge?) -> Stone? {
+  if clues.is_lesson(riddle.figure) or given == some(:stone) { riddle.stone } else { none }
 }
 
 pub fn advice(riddle: Riddle, given: Nudge?) -> Text {
-  date = calendar.date_text(riddle.time.day)
+  name = riddle.figure.title
+  (date, hour) = (calendar.date_text(riddle.time.day), calendar.clock_text(riddle.time.minute))
   match given {
     none => "Click the stone, in the chapel or on the plan, to walk to it. Then turn the dials until the light does as the builder says."
-    some(:chalk) => "The dots are the {riddle.figure.title}’s path today. Turn the day until they cross the stone that’s circled in chalk, and then turn the hour."
+    some(:chalk) if clues.is_lesson(riddle.figure) => "The dots are the {name}’s path today. Turn the day until they cross the stone that’s circled in chalk, and then turn the hour."
+    some(:chalk) => "The dots are the {name}’s path today. On the verse’s days, see which marked stones they cross, and then try the hour."
     some(:day) => "The builder’s day is {date}."
-    some(:hour) => "The builder’s day is {date}, at {calendar.clock_text(riddle.time.minute)}."
+    some(:hour) => "The builder’s day is {date}, at {hour}."
+    some(:stone) => "The builder’s day is {date}, at {hour}. His stone is {riddle.stone.title()}, circled in chalk."
   }
 }
 
-// A dot for where the figure falls every five minutes of a day, and a ring of dots on the stone.
-pub fn chalk_dots(riddle: Riddle, day: Day) -> List<Point> {
-  extent = riddle.stone.extent()
-  var dots =
-    riddle.stone.plane().place(polygon.regular(spot(0.0, 0.0), 1.0, 24).map(at => at.times(extent)))
+// A dot for where the figure falls every five minutes of a day, and a ring of dots on the stone if
+// she's been told which it is.
+pub fn chalk_dots(figure: Figure, told: Stone?, day: Day) -> List<Point> {
+  var dots = if told is some(stone) { ring_on(stone) } else { List<Point>() }
   for minute in 0..minutes_in_day by 5 {
-    if light.fate(riddle.figure, Time { day, minute }) is :lands(hit) { dots.push(hit.at) }
+    if light.fate(figure, Time { day, minute }) is :lands(hit) { dots.push(hit.at) }
   }
 
   dots
+}
+
+fn ring_on(stone: Stone) -> List<Point> {
+  stone.plane().place(polygon.regular(spot(0.0, 0.0), 1.0, 24).map(at => at.times(stone.extent())))
 }

@@ -163,6 +163,17 @@ test "every riddle's nudges give its own day and hour" {
     == "The builder’s day is {date}, at {minute / 60}:{(minute % 60).zero_pad(2)}."
 }
 
+test "no advice names a stone but the fourth nudge's, which names the riddle's own" {
+  for posed in all_riddles() {
+    for given in [none] + guidance.Nudge.all.map(nudge => some(nudge)) {
+      words = guidance.advice(posed, given)
+      named: List<Stone> = if given == some(:stone) { [posed.stone] } else { [] }
+      expect Stone.all.filter(stone => words.contains(stone.title())) == named
+      expect not words.contains("ringed")
+    }
+  }
+}
+
 // Moving a stone can make a riddle of a time that none has today.
 test "each kind of clue is true on every day, and at every minute" {
   for feast in Feast.all { expect fits_day(day_words(:feast(feast)), feast.day) }
