@@ -1,5 +1,7 @@
 import test_tabs { BrowserTab, css, wait }
-import ./helpers { color_seen, enter, is_shade, open_stones, set_dials, settle, stand, verse }
+import ./helpers {
+  caption, color_seen, enter, is_shade, open_stones, set_dials, settle, stand, verse,
+}
 import ./rules/chapel
 import ./rules/light
 import ./rules/calendar { Time }
@@ -106,6 +108,9 @@ test "in an old save at the key, only the fourth nudge names and circles the sto
   expect dots_near(tab, :east_pillar) == 24 and color_seen(tab, walker, on_ring).g > 190
   expect tab.is_disabled("That’s all there is to tell")
 
+  set_dials(tab, 12, 9, 50)
+  expect caption(tab) == "The golden key is on the north wall, 4.3 m from its mark."
+
   // The moment must still fit.
   set_dials(tab, 354, 10, 22)
   wait(4s)
@@ -114,6 +119,8 @@ test "in an old save at the key, only the fourth nudge names and circles the sto
   wait(4s)
   tab.click("Walk on")
   expect tab.attribute(css(".chalk"), "d") == ""
+  set_dials(tab, 271, 9, 0)
+  expect caption(tab) == "The violet crown is on the north wall."
   set_dials(tab, 174, 0, 0)
   tab.click("Chalk its path for me")
   expect dots_near(tab, :north_wall) == 0

@@ -191,3 +191,63 @@ test "a drag that a discovery interrupts is over afterward" {
   expect reading(tab, "Hour") == "14:55, about Nones"
   expect tab.attribute(css(".sight"), "transform") == sight
 }
+
+fn at_riddle(solved: Int, stone: Str) -> BrowserTab {
+  tab = enter()
+  tab.store(:local, "progress", json.encode(Progress { seed: 842, solved }))
+  tab.click("Walk to {stone}")
+  wait(4s)
+  tab
+}
+
+test "the hare on her stone a day early opens nothing, and on Lady Day she opens it" {
+  set_time_limit(120s)
+  tab = at_riddle(2, "the arrow on the floor")
+  set_dials(tab, 82, 12, 7)
+  wait(10s)
+  expect caption(tab) == "The green hare is on the arrow on the floor, but the day is wrong."
+  expect open_stones(tab) == 2
+  tab.click("A day later")
+  expect caption(tab) == "The green hare is on the arrow on the floor. Keep watching…"
+  wait(2s)
+  expect open_stones(tab) == 3
+}
+
+// Stopping there, or starting the thread of light, would tell her which stone is the hare's.
+test "on the wrong day, passing hours don't stop at the riddle's stone" {
+  set_time_limit(120s)
+  tab = at_riddle(2, "the arrow on the floor")
+  set_dials(tab, 82, 12, 0)
+  tab.click("Let the hours pass")
+  wait(3s)
+  expect reading(tab, "Hour").starts_with("13:") and open_stones(tab) == 2
+}
+
+test "the star opens only her stone on the floor, and what's behind it doesn't name the moon's" {
+  set_time_limit(120s)
+  tab = at_riddle(5, "the wave on the first step")
+  set_dials(tab, 232, 16, 48)
+  wait(3s)
+  expect caption(tab)
+    == "The amber star is on the wave on the first step, but the setting is wrong."
+  expect open_stones(tab) == 5
+  tab.click("Walk to the ring on the floor")
+  set_dials(tab, 212, 16, 47)
+  wait(7s)
+  expect tab.is_visible("Behind the ring on the floor")
+  expect tab.texts(css(".discovery .verse p")) == [
+    "On a day in spring, as the sun climbs,",
+    "the silver moon wakes in the sunless north",
+    "and sails to her harbor.",
+  ]
+  expect not tab.has_text(css(".discovery"), "hourglass")
+    and not tab.has_text(css(".discovery"), "wall")
+}
+
+test "the bird's stone also opens on 18 September" {
+  set_time_limit(120s)
+  tab = at_the_second_step()
+  set_dials(tab, 260, 15, 0)
+  wait(2s)
+  expect open_stones(tab) == 1
+}

@@ -46,7 +46,7 @@ view Verse(riddle: Riddle) {
 
 pub view Caption() {
   riddle = pilgrimage.chain.current() else return
-  words = guidance.whereabouts(riddle, hours.time, walking.visitor)
+  words = guidance.whereabouts(riddle, nudges.given, hours.time, walking.visitor)
 
   <p class="caption" aria-live={if hours.is_passing { "off" } else { "polite" }}>
     if pilgrimage.is_busy { "The stone slides open." } else { {words} }

@@ -2,7 +2,7 @@
 import ./alignment { Riddle }
 import ./calendar { Day, Time, minutes_in_day }
 import ./chapel { Hit }
-import ./clues
+import ./clues { Clue }
 import ./glass { Figure }
 import ./light
 import ./polygon
@@ -10,25 +10,42 @@ import ./space { Point, spot }
 import ./stones { Stone }
 import ./visitor { Visitor }
 
-pub fn whereabouts(riddle: Riddle, time: Time, visitor: Visitor) -> Text {
-  name = riddle.figure.title
-  match light.fate(riddle.figure, time) {
+pub fn whereabouts(riddle: Riddle, given: Nudge?, time: Time, visitor: Visitor) -> Text {
+  if not riddle.is_answered_at(time) {
+    return sighting(riddle.figure, riddle.clue, stone_told(riddle, given), time)
+  }
+
+  (name, stone) = (riddle.figure.title, riddle.stone.title())
+  match (clues.is_lesson(riddle.figure), visitor.is_watching(riddle.stone)) {
+    (true, true) => "The {name} is on its mark. Keep watching…"
+    (true, false) => "The {name} is on its mark. Go and look at {stone}."
+    (false, true) => "The {name} is on {stone}. Keep watching…"
+    (false, false) => "The {name} is on {stone}. Go and look at it."
+  }
+}
+
+// Describes a moment that doesn't answer the riddle. It's given only what she has been told, so it
+// can't give the stone away.
+fn sighting(figure: Figure, clue: Clue, told: Stone?, time: Time) -> Text {
+  name = figure.title
+  match light.fate(figure, time) {
     :sun_is_down => "The sun is down, and the {name} sleeps."
     :window_in_shade => "The sun isn’t on the {name}’s window."
     :behind_ivy => "Ivy covers the {name}."
     :goes_out(hit) => "The {name} slips out through an opening in {stones.name_of(hit.part)}."
-    :lands(hit) => "The {name} is {place(hit, riddle.stone, visitor)}"
+    :lands(hit) => if not clues.is_lesson(figure) and stones.struck_by(hit) is some(stone) {
+      miss = clue.miss(stone, time) else panic("a verse has only one answer")
+      "The {name} is on {stone.title()}{distance(hit, told)}, but the {miss.name} is wrong."
+    } else {
+      "The {name} is on {stones.name_of(hit.part)}{distance(hit, told)}."
+    }
   }
 }
 
-fn place(hit: Hit, stone: Stone, visitor: Visitor) -> Text {
-  if stones.struck_by(hit) != stone {
-    "on {stones.name_of(hit.part)}, {(hit.at - stone.center).length().to_fixed(1)} m from its mark."
-  } else if visitor.is_watching(stone) {
-    "on its mark. Keep watching…"
-  } else {
-    "on its mark. Go and look at {stone.title()}."
-  }
+fn distance(hit: Hit, told: Stone?) -> Text {
+  mark = told else return ""
+  if stones.struck_by(hit) == mark { return "" }
+  ", {(hit.at - mark.center).length().to_fixed(1)} m from its mark"
 }
 
 pub table Nudge | request: Str {
