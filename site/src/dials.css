@@ -27,6 +27,7 @@
 .track { stroke: #2b3150 }
 .ivy { stroke: #47793f }
 .daylight { stroke: #b98a34 }
+.allowed { fill: #ff7eb638; stroke: #ff8fc0; stroke-width: 2; stroke-linejoin: round }
 .stud { fill: var(--vellum) }
 .knob { fill: #ffe2a0; stroke: #14121a; stroke-width: 3 }
 

@@ -2,7 +2,9 @@
 import icons { Icon }
 import math { tau }
 import ./hours
+import ./pilgrimage
 import ./rules/calendar { Bell, Feast, Month, days_in_year, minutes_in_day }
+import ./rules/clues { Clue, Span }
 import ./rules/inscriptions
 import ./rules/ivy
 import ./rules/space { Spot, heading }
@@ -17,8 +19,27 @@ table Scale | label: Str | count: Int     | step: Int | leap: Int | back: Str   
 const track_radius = 86.0
 const letter_radius = 68.0
 
-fn Scale.position(self, setting: Int, radius: F64) -> Spot {
-  heading(tau * (F64(setting) / F64(@count) + 0.25)) * radius
+// What the verse allows. In a lesson any time will do, so there's nothing to mark.
+live clue: Clue? = match pilgrimage.chain.current() {
+  some(riddle) if not clues.is_lesson(riddle.figure) => riddle.clue
+  else => none
+}
+
+fn Scale.position(self, setting: Int, radius: F64, shift: F64 = 0.0) -> Spot {
+  heading(tau * ((F64(setting) + shift) / F64(@count) + 0.25)) * radius
+}
+
+fn Scale.describe(self, allowed: Span) -> Text {
+  (first, last) = match self {
+    :day => (calendar.date_text(allowed.first), calendar.date_text(allowed.last))
+    :hour => (calendar.clock_text(allowed.first), calendar.clock_text(allowed.last))
+  }
+
+  if first == last {
+    "The verse allows only {first}."
+  } else {
+    "The verse allows {first} to {last}."
+  }
 }
 
 fn Scale.setting_under(self, event: PointerEvent) -> Int {
@@ -44,12 +65,14 @@ pub view Dials() {
 
 view DayDial() {
   live day = hours.time.day
+  live allowed = @clue?.days.span()
 
   <Dial
     scale={:day}
     setting={@day}
     reading={calendar.date_text(@day)}
     note={calendar.feast_on(@day)?.title else calendar.season_of(@day).name}
+    allowed={@allowed}
     on.turn={hours.set_day(value)}
   >
     <Band class="ivy" scale={:day} from={ivy.first_bud} to={ivy.last_leaf}/>
@@ -67,12 +90,14 @@ view DayDial() {
 view HourDial() {
   live minute = hours.time.minute
   live daylight = sun.daylight(hours.time.day)
+  live allowed = @clue?.hours.span()
 
   <Dial
     scale={:hour}
     setting={@minute}
     reading={calendar.clock_text(@minute)}
     note={inscriptions.bell_words(@minute)}
+    allowed={@allowed}
     on.turn={hours.set_minute(value)}
   >
     <Band class="daylight" scale={:hour} from={@daylight.0} to={@daylight.1}/>
@@ -94,7 +119,30 @@ view Band(scale: Scale, from: Int, to: Int, ...path) {
   />
 }
 
-view Dial(scale: Scale, setting: Int, reading: Str, note: Str, children: view(), on.turn: Int) {
+// This lies inside the track, apart from the bands, and reaches far enough in that the knob can't
+// hide a single day.
+view Allowed(scale: Scale, span: Span) {
+  (inner, outer) = (58.0, 78.0)
+  (a, b) =
+    (scale.position(span.first, outer, shift: -0.5), scale.position(span.last, outer, shift: 0.5))
+  (c, d) = (b * inner / outer, a * inner / outer)
+  large_arc = if 2 * (span.last - span.first).floor_mod(scale.count) >= scale.count { 1 } else { 0 }
+
+  <path
+    class="allowed"
+    d="M {a.x} {a.y} A {outer} {outer} 0 {large_arc} 1 {b.x} {b.y} L {c.x} {c.y} A {inner} {inner} 0 {large_arc} 0 {d.x} {d.y} Z"
+  />
+}
+
+view Dial(
+  scale: Scale,
+  setting: Int,
+  reading: Str,
+  note: Str,
+  allowed: Span?,
+  children: view(),
+  on.turn: Int,
+) {
   var is_held = false
 
   fn grab(event: PointerEvent) {
@@ -133,6 +181,7 @@ view Dial(scale: Scale, setting: Int, reading: Str, note: Str, children: view(),
       aria-valuemax={scale.count - 1}
       aria-valuenow={setting}
       aria-valuetext="{reading}, {note}"
+      aria-description={allowed.map(span => scale.describe(span))}
       on.pointerdown={grab(event)}
       on.pointermove={if @is_held { on.turn(scale.setting_under(event)) }}
       on.pointerup={@is_held = false}
@@ -141,6 +190,7 @@ view Dial(scale: Scale, setting: Int, reading: Str, note: Str, children: view(),
     >
       <circle class="face" r="96"/>
       <circle class="track" r={track_radius}/>
+      if allowed is some(span) { <Allowed scale={scale} span={span}/> }
       children()
       <text class="reading" y="-6">{reading}</text>
       <text class="note" y="16">{note}</text>

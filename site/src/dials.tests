@@ -1,5 +1,5 @@
-import test_tabs { wait }
-import ./helpers { color_seen, enter, is_red, is_shade, reading, settle }
+import test_tabs { BrowserTab, css, wait }
+import ./helpers { color_seen, enter, is_red, is_shade, reading, set_dials, settle }
 import ./rules/space { point }
 import ./rules/visitor { on_arrival }
 
@@ -56,4 +56,48 @@ test "the hours pass into the next day, until a dial is touched" {
   tab.click("Two minutes later")
   wait(1s)
   expect reading(tab, "Hour") == "0:21, about Matins"
+}
+
+// The first and the last setting inside a dial's mark, read from the ends of its outer arc.
+fn marked(tab: BrowserTab, dial: Str, count: Int) -> (F64, F64) {
+  path = tab.attribute(css("[aria-label={dial}] .allowed"), "d") else panic("it has no mark")
+  [x1, y1, _, _, _, large_arc, _, x2, y2, ..] =
+    path.words().list().filter_map(word => word.to_float()) else panic("that isn't an arc")
+  [from, to] = [(x1, y1), (x2, y2)].map(((x, y)) => (-x).atan2(y) / tau * F64(count))
+    else panic("there are two")
+  expect large_arc == 0.0
+  ((from + 0.5).round().floor_mod(F64(count)), (to - 0.5).round().floor_mod(F64(count)))
+}
+
+test "from the hare on, the dials mark the days and the hours that the verse allows" {
+  set_time_limit(120s)
+  tab = enter()
+  cases: List<(Int, (F64, F64), (F64, F64), Text, Text)> = [
+    (2, (83.0, 83.0), (690.0, 750.0), "only 25 March", "11:30 to 12:30"),
+    (3, (0.0, 30.0), (570.0, 629.0), "1 January to 31 January", "9:30 to 10:29"),
+    (4, (243.0, 272.0), (510.0, 569.0), "1 September to 30 September", "8:30 to 9:29"),
+    (5, (151.0, 242.0), (990.0, 1049.0), "1 June to 31 August", "16:30 to 17:29"),
+    (6, (59.0, 150.0), (0.0, 689.0), "1 March to 31 May", "0:00 to 11:29"),
+  ]
+  for (solved, days, minutes, day_words, hour_words) in cases {
+    tab.store(:local, "progress", `{"seed":842,"solved":` + "{solved}}")
+    expect marked(tab, "Day", 365) == days and marked(tab, "Hour", 1440) == minutes
+    expect tab.attribute("Day", "aria-description") == "The verse allows {day_words}."
+    expect tab.attribute("Hour", "aria-description") == "The verse allows {hour_words}."
+  }
+
+  for solved in [0, 1, 7] {
+    tab.store(:local, "progress", `{"seed":842,"solved":` + "{solved}}")
+    expect tab.count(css(".allowed")) == 0 and tab.attribute("Day", "aria-description") is none
+  }
+}
+
+// Lady Day is on the dial's left, where inward is to the right.
+test "the mark for a single day shows beside the knob, when that's on it" {
+  tab = enter()
+  tab.store(:local, "progress", `{"seed":842,"solved":2}`)
+  set_dials(tab, 83, 12, 7)
+  [mark, knob] = [".allowed", ".knob"].map(part => tab.bounding_box(css("[aria-label=Day] {part}")))
+    else panic("there are two")
+  expect mark.x + mark.width > knob.x + knob.width + 10.0
 }

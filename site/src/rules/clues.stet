@@ -1,5 +1,5 @@
 // What a verse tells of its alignment, and which days, hours and stones that allows.
-import ./calendar { Day, Feast, Hour, Minute, Month, Season, Time }
+import ./calendar { Day, Feast, Hour, Minute, Month, Season, Time, days_in_year, minutes_in_day }
 import ./chapel { Part }
 import ./glass { Figure }
 import ./stones { Stone }
@@ -26,6 +26,26 @@ pub fn Days.has(self, day: Day) -> Bool {
 }
 
 pub fn Hours.has(self, minute: Minute) -> Bool { self == by_bell(minute) or self == by_sun(minute) }
+
+// A run of a dial's settings. If it goes round past the dial's end, `last` is less than `first`.
+pub data Span { first: Int, last: Int }
+
+pub fn Days.span(self) -> Span { span_in(List.filled_by(days_in_year, day => @has(day))) }
+
+pub fn Hours.span(self) -> Span {
+  span_in(List.filled_by(minutes_in_day, minute => @has(minute)))
+}
+
+fn span_in(allowed: [Bool]) -> Span {
+  var span = Span { first: 0, last: allowed.size - 1 }
+  for i, is_allowed in allowed {
+    next = (i + 1) % allowed.size
+    if allowed[next] and not is_allowed { span.first = next }
+    if is_allowed and not allowed[next] { span.last = i }
+  }
+
+  span
+}
 
 pub fn by_bell(minute: Minute) -> Hours { :bell(calendar.nearest_hour(minute)) }
 

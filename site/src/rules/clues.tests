@@ -48,3 +48,19 @@ test "a season gives way to the month before the feast, and a feast never gives 
   expect ever_closer(least(:hare, feast, minute), :west_wall, feast, minute)
     .all(clue => clue.days == :feast(feast))
 }
+
+fn Span.has(self, setting: Int) -> Bool {
+  if @first <= @last { @first <= setting <= @last } else { setting >= @first or setting <= @last }
+}
+
+test "a span holds just what its clue allows, even round the end of a dial" (
+  days: Days,
+  hours: Hours,
+) {
+  (day_span, minute_span) = (days.span(), hours.span())
+  for day in 0..365 { expect day_span.has(day) == days.has(day) }
+  for minute in 0..1440 { expect minute_span.has(minute) == hours.has(minute) }
+}
+
+expect Days.season(:winter).span() == Span { first: 334, last: 58 }
+expect Hours.bell(0).span() == Span { first: 23 * 60 + 30, last: 29 }
