@@ -40,6 +40,16 @@ pub view Help() {
       "rests on it, while you stand near and watch."
     </p>
     <p>
+      "The first two verses name their stones. For the rest, follow the light: turn the dials "
+      "within their pink marks, which show the days and hours that the verse allows, until the "
+      "figure rests on a marked stone. The caption says if the day, the hour or the setting (the "
+      "floor, the steps, a pillar or a wall) is wrong. Only one stone fits the whole verse, and "
+      "some are only decoys."
+    </p>
+    <p>
+      "The sun is at its height from 11:30 to 12:30. It climbs before, and sinks after."
+    </p>
+    <p>
       "Drag the chapel to look round, and click where you want to go. Or walk with W, A, S and D, "
       "turn with the arrows, and look up and down with R and F."
     </p>

@@ -88,7 +88,7 @@ test "in an old save at the key, only the fourth nudge names and circles the sto
   for (request, advice) in [
     (
       "Chalk its path for me",
-      "The dots are the golden key’s path today. On the verse’s days, see which marked stones they cross, and then try the hour.",
+      "The dots are its path today. On the verse’s days, see which marked stones they cross, and then try the hour.",
     ),
     ("Tell me the day", "The builder’s day is 13 January."),
     ("Tell me the hour", "The builder’s day is 13 January, at 10:22."),
@@ -124,4 +124,30 @@ test "in an old save at the key, only the fourth nudge names and circles the sto
   set_dials(tab, 174, 0, 0)
   tab.click("Chalk its path for me")
   expect dots_near(tab, :north_wall) == 0
+}
+
+test "from the hare on, the first advice is to follow the light, and the guide says how" {
+  tab = enter()
+  expect tab.has_text(css(".advice"), "Click the stone")
+  tab.store(:local, "progress", `{"seed":842,"solved":2}`)
+  expect tab.texts(css(".advice")) == [
+    "Follow the light: turn the dials within their pink marks until the green hare rests on a marked stone.",
+  ]
+  tab.click("Help")
+  expect tab.has_text(css(".help"), "follow the light: turn the dials within their pink marks")
+}
+
+test "no verse or advice pushes the dials down" {
+  set_time_limit(120s)
+  tab = enter()
+  tab.resize(900, 820)
+  top = tab.bounding_box(css(".dials")).y
+  for solved in 0..7 {
+    tab.store(:local, "progress", `{"seed":999999999,"solved":` + "{solved}}")
+    expect tab.bounding_box(css(".dials")).y == top
+    for _ in 0..(if solved < 2 { 3 } else { 4 }) {
+      tab.click(css(".inscription .link"))
+      expect tab.bounding_box(css(".dials")).y == top
+    }
+  }
 }

@@ -71,12 +71,12 @@ pub fn stone_told(riddle: Riddle, given: Nudge?) -> Stone? {
 }
 
 pub fn advice(riddle: Riddle, given: Nudge?) -> Text {
-  name = riddle.figure.title
   (date, hour) = (calendar.date_text(riddle.time.day), calendar.clock_text(riddle.time.minute))
   match given {
-    none => "Click the stone, in the chapel or on the plan, to walk to it. Then turn the dials until the light does as the builder says."
-    some(:chalk) if clues.is_lesson(riddle.figure) => "The dots are the {name}’s path today. Turn the day until they cross the stone that’s circled in chalk, and then turn the hour."
-    some(:chalk) => "The dots are the {name}’s path today. On the verse’s days, see which marked stones they cross, and then try the hour."
+    none if clues.is_lesson(riddle.figure) => "Click the stone, in the chapel or on the plan, to walk to it. Then turn the dials until the light does as the builder says."
+    none => "Follow the light: turn the dials within their pink marks until the {riddle.figure.title} rests on a marked stone."
+    some(:chalk) if clues.is_lesson(riddle.figure) => "The dots are its path today. Turn the day until they cross the stone that’s circled in chalk, then the hour."
+    some(:chalk) => "The dots are its path today. On the verse’s days, see which marked stones they cross, and then try the hour."
     some(:day) => "The builder’s day is {date}."
     some(:hour) => "The builder’s day is {date}, at {hour}."
     some(:stone) => "The builder’s day is {date}, at {hour}. His stone is {riddle.stone.title()}, circled in chalk."
