@@ -94,29 +94,33 @@ fn has_rival(figure: Figure, stone: Stone, clue: Clue) -> Bool {
 }
 
 fn fits_on(day: Day, figure: Figure, stone: Stone, clue: Clue) -> Bool {
-  minutes_near(figure, stone, day).any(minute => {
+  minutes_aimed_at(figure, stone, day).any(minute => {
     time = Time { day, minute }
     clue.allows(stone, time) and stone_under(figure, time) == stone
   })
 }
 
-// The minutes when a figure's ray would pass near a stone if nothing stopped it. Following only
-// those rays makes it quick to search a whole season.
-fn minutes_near(figure: Figure, stone: Stone, day: Day) -> List<Minute> {
-  to_window = windows.plane_of(figure).origin - stone.center
-  (nearest, reach) = (sun.minute_nearest(to_window), stone.extent().length() + 0.01)
-  var near = List<Minute>()
+// The minutes when a figure's ray would strike a stone if nothing stopped it. Following only those
+// rays makes it quick to search a whole season.
+fn minutes_aimed_at(figure: Figure, stone: Stone, day: Day) -> List<Minute> {
+  (heart, reach) = (windows.plane_of(figure).origin, stone.extent().length() + 0.01)
+  nearest = sun.minute_nearest(heart - stone.center)
+  var aimed = List<Minute>()
 
   // The ray only gets farther from the stone on either side of its nearest minute.
   for (start, way) in [(nearest, 1), (nearest - 1, -1)] {
     for count in 0..minutes_in_day / 2 {
       minute = calendar.wrap_minute(start + way * count)
-      if to_window.cross(sun.direction(Time { day, minute })).length() > reach { break }
-      near.push(minute)
+      to_sun = sun.direction(Time { day, minute })
+      if (heart - stone.center).cross(to_sun).length() > reach { break }
+      plane = stone.plane()
+      if polygon.contains(stone.outline(), plane.spot_of(plane.crossing(heart, to_sun))) {
+        aimed.push(minute)
+      }
     }
   }
 
-  near
+  aimed
 }
 
 // The time on a feast when a figure's heart crosses a stone, if it does.

@@ -110,7 +110,7 @@ test "on any day, the check refuses an alignment if a single ray of the figure i
 }
 
 // The minutes are five apart, and start one later each day.
-test "whenever a figure is on a stone, the search for rivals counts that minute as near" {
+test "whenever a figure is on a stone, the search for rivals tries that minute" {
   set_time_limit(120s)
   figure = each(Figure.all[2..])
   var on_stones = 0
@@ -118,7 +118,7 @@ test "whenever a figure is on a stone, the search for rivals counts that minute 
     for minute in day % 5..1440 by 5 {
       stone = stone_under(figure, Time { day, minute }) else continue
       on_stones += 1
-      expect minutes_near(figure, stone, day).has(minute)
+      expect minutes_aimed_at(figure, stone, day).has(minute)
     }
   }
 

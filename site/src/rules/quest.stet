@@ -13,12 +13,7 @@ import ./visitor { Visitor }
 pub const riddle_count = 7
 pub type Count = Int where 0 <= it <= riddle_count
 
-// Finding a riddle's clue takes a search, so they're all made when the page is built. Alignments
-// that make no riddle keep their places, since a seed's chain depends on how the list shuffles.
-data Choice { alignment: Alignment, riddle: Riddle? }
-
-const all_choices: List<Choice> =
-  alignment.survey().map(found => Choice { alignment: found, riddle: Riddle.checked(found) })
+const alignments: List<Alignment> = alignment.survey()
 
 pub type Quest { riddles: List<Riddle>, pub readonly solved: Count }
   claim @riddles.size == riddle_count
@@ -60,10 +55,10 @@ fn draw_chain(edit luck: Rng) -> List<Riddle>? {
 }
 
 fn draw_riddle(position: Int, edit luck: Rng) -> Riddle? {
-  var choices = all_choices.filter(choice => suits(choice.alignment, position))
+  var choices = alignments.filter(choice => suits(choice, position))
   luck.shuffle(edit choices)
   for choice in choices {
-    if choice.riddle is some(riddle) { return riddle }
+    if Riddle.checked(choice) is some(riddle) { return riddle }
   }
 
   none
