@@ -46,9 +46,7 @@ pub view Help() {
       "floor, the steps, a pillar or a wall) is wrong. Only one stone fits the whole verse, and "
       "some are only decoys."
     </p>
-    <p>
-      "The sun is at its height from 11:30 to 12:30. It climbs before, and sinks after."
-    </p>
+    <p>"The sun is at its height from 11:30 to 12:30. It climbs before, and sinks after."</p>
     <p>
       "Drag the chapel to look round, and click where you want to go. Or walk with W, A, S and D, "
       "turn with the arrows, and look up and down with R and F."
