@@ -90,12 +90,22 @@ rules the right time and place, and shows and saves their answers, is only teste
 - **No riddle exists that hasn't passed the check for obstruction,** which runs whenever one is made.
   The figure's middle is on the stone, and no leaf overlaps the figure. Following a ray, overlapping
   two shapes and finding the stonework that's in the way are only tested.
+- **The builder's time fits every riddle's clue, and from the hare on no other stone does,** on any
+  day, at any minute when the figure's ray is aimed at that stone. A clue is the day, hour and
+  setting that a verse is written from. Finding those minutes is only tested, and so is that the
+  verse's words match the clue and tell no more than it takes.
+- **Bell words and the sun's height allow just the minutes given above.** The days that a month or a
+  season allows, and each stone's setting, are only tested.
+- **From the hare on, the caption is worded without knowing the riddle's stone,** until the moment
+  fits or she has had the fourth nudge. That the verse, the advice and the chalk keep it back too is
+  only tested.
 - **A chain has seven riddles, and no two share a figure or a stone.** It starts with as many stones
   open as it's given. That a seed leads to a chain at all is only tested.
-- **Witnessing opens the current riddle's stone** if its figure is on it and the visitor is watching
-  it, and otherwise changes nothing. Just that one stone opens, it was shut before, and none closes.
-  Witnessing at the builder's own time always opens it. Where the figure is, the wait of a second
-  and a half, and that nothing opens while the chapel is hidden are only tested.
+- **Witnessing opens the current riddle's stone** if its figure is on it, the visitor is watching it
+  and, from the hare on, the clue allows that moment. Otherwise it changes nothing. Just that one
+  stone opens, it was shut before, and none closes. Witnessing at the builder's own time always opens
+  it. Where the figure is, the wait of a second and a half, and that nothing opens while the chapel
+  is hidden are only tested.
 - **Only an open stone has something behind it:** its own riddle, and the one that comes next.
 - **She's watching a stone just when its middle is within 4.5 m, within 35° and in sight.** Where
   her eyes are, and what's in sight, are only tested.
@@ -119,8 +129,12 @@ These are only tested:
   landing just when its color is painted there. All year round, it lands only where there's stone.
 - The check for obstruction, against single rays: in every riddle, and in alignments on every day of
   the year.
-- That every verse names its own figure and stone and no other, and that it, its gloss and its
-  nudges give the right day and hour.
+- That every verse names its own figure and no other, that only the bird's and the fish's name a
+  stone or a mark, and that it, its gloss and its nudges give the right day and hour.
+- Every verse from the hare on, in any chain, against a slow model that reads its words and follows a
+  ray at every minute that they allow. Just one stone fits, and the verse tells no more than it takes.
+- The caption from the hare on, in three chains, at every 23rd minute of the year. It names just the
+  stone that's lit, gives no distance, and calls her only when the moment fits.
 - That three sample seeds keep their chains.
 - That a click leads out of every spot where she can stand, on a grid of 5 cm. From the start,
   from nearby and from generated spots, a walk to a stone ends with all of it in sight, and with
@@ -128,16 +142,16 @@ These are only tested:
 - That nothing shows through stone. The order of painting is compared with rays from all over the
   chapel, and the canvas itself with rays in four views. The chalk, and the thread round a watched
   stone, are read back in one view each.
-- The page, in Chromium: a whole visit, the dials, the wait before a stone opens, looking away,
-  interrupted drags, keys held together, windows of many shapes, saving, and two tabs at once, even
-  if one misses the other's save.
+- The page, in Chromium: a whole visit, the dials and their marks, the nudges, the wait before a
+  stone opens, looking away, interrupted drags, keys held together, windows of many shapes, saving,
+  and two tabs at once, even if one misses the other's save.
 
 The haze, the dust and the light in the shade are for looks, and aren't physically exact.
 
 ## The code
 
 - site/src/rules/ has the sun, the chapel, the light and the riddles, with no vars or views. Start
-  with light.stet, alignment.stet and quest.stet.
+  with light.stet, clues.stet, alignment.stet and quest.stet.
 - site/src/paint/ draws the chapel on the canvas, starting from scene.stet.
 - site/src/ has the state and the views, starting from app.stet.
 

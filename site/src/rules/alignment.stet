@@ -62,6 +62,23 @@ pub type Riddle {
   claim every leaf in ivy.vine_on(@figure).leaves_on(@time.day) {
     polygon.overlap(leaf, glass.figure_bounds) is none
   }
+  // The builder's time fits the verse, and from the hare on, no other stone ever does.
+  claim @clue.allows(@stone, @time)
+  claim @figure is :bird | :fish or rules_out_the_rest(@figure, @stone, @clue)
+
+// That a figure is only ever on a stone in `minutes_aimed_at` is a fact of geometry, and is tested.
+spec fn rules_out_the_rest(figure: Figure, stone: Stone, clue: Clue) -> Bool {
+  every day in 0..days_in_year { rules_out_on(day, figure, stone, clue) }
+}
+
+spec fn rules_out_on(day: Day, figure: Figure, stone: Stone, clue: Clue) -> Bool {
+  every other: Stone {
+    every minute in minutes_aimed_at(figure, other, day) {
+      time = Time { day, minute }
+      if stone_under(figure, time) == other and clue.allows(other, time) { other == stone }
+    }
+  }
+}
 
 pub fn Riddle.checked(alignment: Alignment) -> Riddle? {
   Alignment { figure, stone, time } = alignment
@@ -76,6 +93,11 @@ pub fn Riddle.is_answered_at(self, time: Time) -> Bool {
 
 // The loosest clue that leaves no doubt about the stone.
 fn clue_for(figure: Figure, stone: Stone, time: Time) -> Clue? {
+  claim if result is some(clue) { clue.allows(stone, time) }
+  claim if result is some(clue) {
+    figure is :bird | :fish or rules_out_the_rest(figure, stone, clue)
+  }
+
   feast = try calendar.feast_on(time.day)
   loosest = clues.least(figure, feast, time.minute)
   if clues.is_lesson(figure) { return loosest }
@@ -85,7 +107,11 @@ fn clue_for(figure: Figure, stone: Stone, time: Time) -> Clue? {
 
 // Whether any other stone has a moment that fits.
 fn has_rival(figure: Figure, stone: Stone, clue: Clue) -> Bool {
+  claim result != rules_out_the_rest(figure, stone, clue)
+
   for day in 0..days_in_year {
+    invariant every earlier in 0..day { rules_out_on(earlier, figure, stone, clue) }
+
     if not clue.days.has(day) { continue }
     if Stone.all.any(other => other != stone and fits_on(day, figure, other, clue)) { return true }
   }

@@ -25,7 +25,17 @@ pub fn Days.has(self, day: Day) -> Bool {
   }
 }
 
-pub fn Hours.has(self, minute: Minute) -> Bool { self == by_bell(minute) or self == by_sun(minute) }
+pub fn Hours.has(self, minute: Minute) -> Bool {
+  // These are README.md's figures. "About Terce" is 8:30 to 9:29.
+  claim result == match self {
+    :bell(hour) => (minute - (hour * 60 - 30)).floor_mod(24 * 60) < 60
+    :climbing => minute < 11 * 60 + 30
+    :height => 11 * 60 + 30 <= minute <= 12 * 60 + 30
+    :sinking => minute > 12 * 60 + 30
+  }
+
+  self == by_bell(minute) or self == by_sun(minute)
+}
 
 // A run of a dial's settings. If it goes round past the dial's end, `last` is less than `first`.
 pub data Span { first: Int, last: Int }

@@ -11,6 +11,14 @@ import ./stones { Stone }
 import ./visitor { Visitor }
 
 pub fn whereabouts(riddle: Riddle, given: Nudge?, time: Time, visitor: Visitor) -> Text {
+  // Until the moment fits or she asks for the stone, the words are made without knowing which it
+  // is.
+  spec fits = alignment.stone_under(riddle.figure, time) == riddle.stone
+    and riddle.clue.allows(riddle.stone, time)
+  claim if riddle.figure is not :bird | :fish and given != some(:stone) and not fits {
+    result == sighting(riddle.figure, riddle.clue, none, time)
+  }
+
   if not riddle.is_answered_at(time) {
     return sighting(riddle.figure, riddle.clue, stone_told(riddle, given), time)
   }
