@@ -44,8 +44,8 @@ for the stone. `?` lists the keys.
   the figure is on the stone, no leaf touches the figure, and no stonework catches any of it first.
   But it may drape over the steps that its stone is in, or spill past a pillar's sides.
 - **A riddle names one figure and opens exactly one stone.** The visitor's eyes have to be within
-  4.5 m of the stone's middle and looking within 35° of it, with nothing between, while the middle of
-  the figure rests on the stone for a second and a half. Riddles are answered in order.
+  4.5 m of the stone's middle and looking within 35° of it, with nothing between, while the middle
+  of the figure rests on the stone for a second and a half. Riddles are answered in order.
 - **A figure's middle is enough.** A stone can open while leaves cover some of the rest, and ivy is
   said to cover a figure once it has the middle, or over half of the corners of its outline.
 - **The bird and the fish teach the game.** Their verses name their stones, the caption gives their
@@ -60,22 +60,22 @@ for the stone. `?` lists the keys.
   moment that fits is the riddle's own, and the builder's time fits.
 - **A verse tells no more than it takes.** The hare's starts from its feast, the key's and the
   crown's from the month, and the star's and the moon's from the season. The key's and the star's
-  give the bell, and the others only how the sun stands. While more than one stone fits, it tells the
-  next of these: the bell, the setting (the floor, the steps, a pillar or a wall), the month and the
-  feast. A closer day or hour replaces the looser one. The altar and the tomb are in no setting.
+  give the bell, and the others only how the sun stands. While more than one stone fits, it tells
+  the next of these: the bell, the setting (the floor, the steps, a pillar or a wall), the month and
+  the feast. A closer day or hour replaces the looser one. The altar and the tomb are in no setting.
 - **Only the light gives those five stones away.** Until the dials stand at a moment that fits, or
-  she asks for the stone, nothing drawn, written or read aloud singles it out, beyond what the verse,
-  the light and her nudges tell her. The caption names any marked stone that the figure is on, and
-  the first of the day, the hour and the setting that's wrong. The fourth nudge names the stone, and
-  brings the chalk's circle and the caption's distance. The moment must still fit.
+  she asks for the stone, nothing drawn, written or read aloud singles it out, beyond what the
+  verse, the light and her nudges tell her. The caption names any marked stone that the figure is
+  on, and the first of the day, the hour and the setting that's wrong. The fourth nudge names the
+  stone, and brings the chalk's circle and the caption's distance. The moment must still fit.
 - **Some marked stones are only decoys.** No chain asks for the cross on the altar or on the floor.
 - **Nothing happens behind her back.** While the letter or the guide is open, or the page is hidden,
   the hours wait and no stone opens.
 - **A verse tells the truth** about the builder's day and hour, however little it tells.
 - **She always has standing room,** 0.4 m from the walls and from all stonework but the steps.
 - **A walk to a stone ends with all of it in view,** wherever she starts.
-- **On the plan she's a small figure, and never a dot.** The "N" is outside the walls, where no light
-  falls.
+- **On the plan she's a small figure, and never a dot.** The "N" is outside the walls, where no
+  light falls.
 - **A save holds a seed, and a seed must keep its chain:** its figures, stones and builder's times.
   Moving a stone or a window in the code can break that.
 
@@ -87,13 +87,14 @@ dials or where you stood. Everyone's first chain is the same, and "Begin again" 
 These are proved, for calls that return. Each says where its proof stops. That the page gives the
 rules the right time and place, and shows and saves their answers, is only tested.
 
-- **No riddle exists that hasn't passed the check for obstruction,** which runs whenever one is made.
-  The figure's middle is on the stone, and no leaf overlaps the figure. Following a ray, overlapping
-  two shapes and finding the stonework that's in the way are only tested.
+- **No riddle exists that hasn't passed the check for obstruction,** which runs whenever one is
+  made. The figure's middle is on the stone, and no leaf overlaps the figure. Following a ray,
+  overlapping two shapes and finding the stonework that's in the way are only tested.
 - **The builder's time fits every riddle's clue, and from the hare on no other stone does,** on any
   day, at any minute when the figure's ray is aimed at that stone. A clue is the day, hour and
-  setting that a verse is written from. Finding those minutes is only tested, and so is that the
-  verse's words match the clue and tell no more than it takes.
+  setting that a verse is written from, and it's checked whenever a riddle is made. Finding those
+  minutes is only tested, and so is that the verse's words match the clue and tell no more than it
+  takes.
 - **Bell words and the sun's height allow just the minutes given above.** The days that a month or a
   season allows, and each stone's setting, are only tested.
 - **From the hare on, the caption is worded without knowing the riddle's stone,** until the moment
@@ -103,14 +104,14 @@ rules the right time and place, and shows and saves their answers, is only teste
   open as it's given. That a seed leads to a chain at all is only tested.
 - **Witnessing opens the current riddle's stone** if its figure is on it, the visitor is watching it
   and, from the hare on, the clue allows that moment. Otherwise it changes nothing. Just that one
-  stone opens, it was shut before, and none closes. Witnessing at the builder's own time always opens
-  it. Where the figure is, the wait of a second and a half, and that nothing opens while the chapel
-  is hidden are only tested.
+  stone opens, it was shut before, and none closes. Witnessing at the builder's own time always
+  opens it. Where the figure is, the wait of a second and a half, and that nothing opens while the
+  chapel is hidden are only tested.
 - **Only an open stone has something behind it:** its own riddle, and the one that comes next.
 - **She's watching a stone just when its middle is within 4.5 m, within 35° and in sight.** Where
   her eyes are, and what's in sight, are only tested.
-- **No stone opens while the sun is down, or while a leaf covers the figure's middle.** Where the sun
-  and the leaves are, and whether a point is under a leaf, are only tested.
+- **No stone opens while the sun is down, or while a leaf covers the figure's middle.** Where the
+  sun and the leaves are, and whether a point is under a leaf, are only tested.
 - **However she moves, by keys or by a click, she's at a spot that passes the check for standing
   room.** The check runs on every move. That it keeps her 0.4 m from stone, and that she goes round
   things and doesn't jump over them, are only tested.
@@ -131,8 +132,9 @@ These are only tested:
   the year.
 - That every verse names its own figure and no other, that only the bird's and the fish's name a
   stone or a mark, and that it, its gloss and its nudges give the right day and hour.
-- Every verse from the hare on, in any chain, against a slow model that reads its words and follows a
-  ray at every minute that they allow. Just one stone fits, and the verse tells no more than it takes.
+- Every verse from the hare on, in any chain, against a slow model that reads its words and follows
+  a ray at every minute that they allow. Just one stone fits, and the verse tells no more than it
+  takes.
 - The caption from the hare on, in three chains, at every 23rd minute of the year. It names just the
   stone that's lit, gives no distance, and calls her only when the moment fits.
 - That three sample seeds keep their chains.
