@@ -13,10 +13,10 @@ one has been tried only in Chromium.
 
 ## An open question for the owner
 
-- **Is the setting "implied" when every stone that still fits shares it?** I took it that only the
-  verse's own words imply things, as a feast implies its month. So the key's two riddles in March
-  say "on the steps", though both of the stones that fit are steps, and then need their feast too.
-  The other reading would drop those three words, and change no answer.
+- **Should the hours linger at other marked stones?** The ticket has them linger at the riddle's
+  stone, and not when the figure is far from every marked stone. Slowing at that one alone would
+  give it away, and only the light may do that. So from the hare on they linger at every marked
+  stone, until the fourth nudge names the right one. The bird and the fish linger only at their own.
 
 ## How to play
 
@@ -29,6 +29,9 @@ one has been tried only in Chromium.
    click the floor, or walk with W, A, S, D and the arrows.
 4. Watch for a moment while the figure rests on it. The stone opens, and gives a line of the letter
    and the next riddle.
+
+"Let the hours pass" turns the dials for you, and the hours linger as the figure nears a stone that
+could be its own.
 
 If you're stuck, ask for the figure's path to be chalked, then for the day and the hour, and last
 for the stone. `?` lists the keys.
@@ -63,11 +66,22 @@ for the stone. `?` lists the keys.
   give the bell, and the others only how the sun stands. While more than one stone fits, it tells
   the next of these: the bell, the setting (the floor, the steps, a pillar or a wall), the month and
   the feast. A closer day or hour replaces the looser one. The altar and the tomb are in no setting.
+- **Only a verse's own words imply anything,** as a feast implies its month. So the key's two verses
+  in March say "on the steps", though both of the stones that fit are steps.
 - **Only the light gives those five stones away.** Until the dials stand at a moment that fits, or
   she asks for the stone, nothing drawn, written or read aloud singles it out, beyond what the
   verse, the light and her nudges tell her. The caption names any marked stone that the figure is
   on, and the first of the day, the hour and the setting that's wrong. The fourth nudge names the
   stone, and brings the chalk's circle and the caption's distance. The moment must still fit.
+- **The hours linger as the light comes home.** They pass at 25 minutes a second, and faster at
+  night. But they go at five while the middle of the figure that she's seeking lands within 1 m of
+  the middle of its stone, on any day, wherever she stands or looks. No other figure counts, and
+  they never linger once all seven stones are open.
+- **Lingering doesn't give a stone away.** Until a verse or the fourth nudge has named the stone,
+  the hours linger alike at every marked stone, open or shut. After that, they linger only there.
+- **Passing hours show every minute of daylight, in order,** and skip or repeat none. Lingering
+  never stops them or opens a stone. They stop when she turns a dial, or begins to watch the figure
+  on its stone at a moment that opens it.
 - **Some marked stones are only decoys.** No chain asks for the cross on the altar or on the floor.
 - **Nothing happens behind her back.** While the letter or the guide is open, or the page is hidden,
   the hours wait and no stone opens.
