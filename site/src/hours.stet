@@ -1,7 +1,9 @@
 // The time in the chapel.
 import ./attention
-import ./rules/calendar { Time, minutes_in_day, wrap_day, wrap_minute }
-import ./rules/sun
+import ./nudges
+import ./pilgrimage
+import ./rules/calendar { Time, wrap_day, wrap_minute }
+import ./rules/pace
 
 pub var time = Time { day: 96, minute: 12 * 60 + 20 }
 pub var is_passing = false
@@ -20,13 +22,11 @@ pub fn set_minute(minute: Int) {
 pub fn pause() { @is_passing = false }
 pub fn toggle_passing() { @is_passing = not @is_passing }
 
-// There's little to see at night, so it goes by faster.
 task pass {
   run while @is_passing and attention.is_on_chapel
 
   loop {
-    await sleep(40ms)
-    minute = @time.minute + (if sun.altitude(@time) > -6.0 { 1 } else { 10 })
-    @time = Time { day: wrap_day(@time.day + minute / minutes_in_day), minute: wrap_minute(minute) }
+    await sleep(pace.stay_at(@time, pilgrimage.chain.current(), nudges.given))
+    @time = pace.time_after(@time)
   }
 }

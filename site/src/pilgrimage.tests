@@ -57,19 +57,29 @@ test "the light has to rest for about a second and a half" {
   expect open_stones(tab) == 1
 }
 
-test "passing hours stop for an alignment that she's watching" {
+test "passing hours slow, and then stop for an alignment that she's watching" {
   set_time_limit(120s)
   tab = at_the_second_step()
-  set_dials(tab, 83, 14, 30)
+  set_dials(tab, 83, 14, 0)
   tab.click("Let the hours pass")
-  wait(3s)
-  expect open_stones(tab) == 1 and reading(tab, "Hour").starts_with("14:")
+  for (pause, clock) in [(980ms, "14:24"), (40ms, "14:25"), (160ms, "14:25"), (40ms, "14:26")] {
+    wait(pause)
+    expect reading(tab, "Hour").starts_with(clock)
+  }
+
+  wait(3600ms)
+  expect reading(tab, "Hour").starts_with("14:44")
+  expect tab.attribute("Let the hours pass", "aria-pressed") == "false"
+  wait(1400ms)
+  expect open_stones(tab) == 0
+  wait(150ms)
+  expect open_stones(tab) == 1 and reading(tab, "Hour").starts_with("14:44")
 }
 
 test "hours that are left passing open no stone while she's in another tab" {
   set_time_limit(120s)
   tab = at_the_second_step()
-  set_dials(tab, 83, 14, 30)
+  set_dials(tab, 83, 14, 41)
   tab.click("Let the hours pass")
   tab.hide()
   wait(4s)
@@ -82,7 +92,7 @@ test "while she can't see the chapel the hours wait and no stone opens, until sh
   set_time_limit(5m)
   (distraction, is_passing) = (each(Distraction.all), each(false, true))
   tab = at_the_second_step()
-  set_dials(tab, 83, 14, if is_passing { 30 } else { 55 })
+  set_dials(tab, 83, 14, if is_passing { 41 } else { 55 })
   if is_passing { tab.click("Let the hours pass") }
   match distraction {
     :another_tab => tab.hide()
@@ -219,7 +229,7 @@ test "on the wrong day, passing hours don't stop at the riddle's stone" {
   tab = at_riddle(2, "the arrow on the floor")
   set_dials(tab, 82, 12, 0)
   tab.click("Let the hours pass")
-  wait(3s)
+  wait(10s)
   expect reading(tab, "Hour").starts_with("13:") and open_stones(tab) == 2
 }
 
