@@ -55,6 +55,10 @@ pub view Help() {
       "Drag a dial by its rim. The green band shows when the ivy is in leaf, and the gold band "
       "when the sun is up. The studs are feasts and bells, and every riddle is set for a feast."
     </p>
+    <p>
+      "Let the hours pass, and they linger as the figure that you’re seeking nears its stone. "
+      "Until you’ve been told which stone that is, they linger at every marked one."
+    </p>
     <shortcuts.Sheet commands={commands}/>
     <button class="primary" on.click={attention.put_down()}>"Back to the chapel"</button>
   </dialog.Dialog>
