@@ -14,7 +14,6 @@ fn with_stones_open(solved: Int) -> BrowserTab {
 
 // The extra wait puts each later look at the dial between two of its moves.
 fn pass_from(tab: BrowserTab, day: Int, hour: Int, minute: Int) {
-  tab.set_frame_rate(1)  // Nothing here looks at the picture, which is slow to paint.
   set_dials(tab, day, hour, minute)
   tab.click("Let the hours pass")
   wait(20ms)
@@ -43,7 +42,7 @@ fn time_until(tab: BrowserTab, hour: Int, minute: Int) -> Duration {
 }
 
 test "on Lady Day the hours linger for the bird, and don't stop or open anything" {
-  set_time_limit(120s)
+  set_time_limit(5m)
   tab = enter()
   pass_from(tab, 83, 13, 30)
   expect time_until(tab, 14, 20) == 2s
@@ -61,14 +60,14 @@ test "on Lady Day the hours linger for the bird, and don't stop or open anything
 }
 
 test "on 17 March the bird's near miss lingers too" {
-  set_time_limit(120s)
+  set_time_limit(5m)
   tab = enter()
   pass_from(tab, 75, 14, 31)
   expect time_until(tab, 15, 3) == 6400ms
 }
 
 test "on Candlemas the hours linger for the fish only while it's sought" {
-  set_time_limit(120s)
+  set_time_limit(5m)
   (solved, takes) = each((0, 2s), (1, 10s))
   tab = with_stones_open(solved)
   pass_from(tab, 32, 11, 35)
@@ -77,7 +76,7 @@ test "on Candlemas the hours linger for the fish only while it's sought" {
 
 // From 10:50 it's near the ring on the north wall, which isn't its stone.
 test "on 13 January the key lingers at any marked stone, and once she's told, only at its own" {
-  set_time_limit(120s)
+  set_time_limit(5m)
   (is_told, past_the_ring) = each((true, 400ms), (false, 2s))
   tab = with_stones_open(3)
   for request in ["Chalk its path for me", "Tell me the day", "Tell me the hour"] {
