@@ -114,6 +114,14 @@ rules the right time and place, and shows and saves their answers, is only teste
 - **From the hare on, the caption is worded without knowing the riddle's stone,** until the moment
   fits or she has had the fourth nudge. That the verse, the advice and the chalk keep it back too is
   only tested.
+- **The hours linger just when the sought figure lands within 1 m of the middle of its stone,** or
+  of any marked stone until she's been told which. A minute then lasts 200 ms, and otherwise 40 ms.
+  Where the figure lands, and that the page waits that long, are only tested.
+- **From the hare on, the pace is the same whichever stone is the riddle's,** until the fourth
+  nudge.
+- **Each move of the passing hours goes forward by one to ten minutes,** and by just one until the
+  sun is 6° below the horizon. That a move at night never jumps past sunrise is only tested,
+  from every minute of the year.
 - **A chain has seven riddles, and no two share a figure or a stone.** It starts with as many stones
   open as it's given. That a seed leads to a chain at all is only tested.
 - **Witnessing opens the current riddle's stone** if its figure is on it, the visitor is watching it
@@ -158,9 +166,10 @@ These are only tested:
 - That nothing shows through stone. The order of painting is compared with rays from all over the
   chapel, and the canvas itself with rays in four views. The chalk, and the thread round a watched
   stone, are read back in one view each.
-- The page, in Chromium: a whole visit, the dials and their marks, the nudges, the wait before a
-  stone opens, looking away, interrupted drags, keys held together, windows of many shapes, saving,
-  and two tabs at once, even if one misses the other's save.
+- The page, in Chromium: a whole visit, the dials and their marks, the passing hours minute by
+  minute, the nudges, the wait before a stone opens, looking away, interrupted drags, keys held
+  together, windows of many shapes, saving, and two tabs at once, even if one misses the other's
+  save.
 
 The haze, the dust and the light in the shade are for looks, and aren't physically exact.
 

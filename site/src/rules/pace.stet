@@ -13,12 +13,27 @@ const lingering_reach = 1.0
 
 // There's little to see at night, so it goes by faster.
 pub fn time_after(time: Time) -> Time {
+  // The hours never stand still or turn back, and from dawn to dusk they go a minute at a time.
+  spec step = ((result.day - time.day) * 1440 + result.minute - time.minute).floor_mod(365 * 1440)
+  claim 1 <= step <= 10
+  claim if sun.altitude(time) > -6.0 { step == 1 }
+
   minute = time.minute + (if sun.altitude(time) > -6.0 { 1 } else { 10 })
   Time { day: wrap_day(time.day + minute / minutes_in_day), minute: wrap_minute(minute) }
 }
 
 // How long the dials stay at a time before they move on.
 pub fn stay_at(time: Time, sought: Riddle?, given: Nudge?) -> Duration {
+  spec is_slow = match sought {
+    some(riddle) if riddle.figure is :bird | :fish or given == some(:stone) =>
+      lands_near(riddle.figure, riddle.stone, time)
+    some(riddle) => any stone: Stone { lands_near(riddle.figure, stone, time) }
+    none => false
+  }
+
+  // That's five minutes a second or 25, so lingering never stops the hours.
+  claim result == if is_slow { 200ms } else { 40ms }
+
   riddle = sought else return usual_stay
   told = guidance.stone_told(riddle, given)
   if is_coming_home(riddle.figure, told, time) { lingering_stay } else { usual_stay }
@@ -30,4 +45,14 @@ fn is_coming_home(figure: Figure, told: Stone?, time: Time) -> Bool {
   Stone.all.any(stone => {
     (told is none or told == stone) and (hit.at - stone.center).length() <= lingering_reach
   })
+}
+
+spec fn lands_near(figure: Figure, stone: Stone, time: Time) -> Bool {
+  light.fate(figure, time) is :lands(hit) and (hit.at - stone.center).length() <= 1.0
+}
+
+// From the hare on, timing the hours can't tell her which stone a figure's riddle is about.
+pub proof fn gives_no_stone_away(one: Riddle, other: Riddle, given: Nudge?, time: Time) {
+  require one.figure == other.figure and one.figure is not :bird | :fish and given != some(:stone)
+  claim stay_at(time, one, given) == stay_at(time, other, given)
 }
