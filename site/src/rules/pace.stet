@@ -1,6 +1,7 @@
 // How the hours go by, when she lets them pass.
 import ./alignment { Riddle }
 import ./calendar { Time, minutes_in_day, wrap_day, wrap_minute }
+import ./chapel { Hit }
 import ./glass { Figure }
 import ./guidance { Nudge }
 import ./light
@@ -41,14 +42,29 @@ pub fn stay_at(time: Time, sought: Riddle?, given: Nudge?) -> Duration {
 
 // Slowing at one stone alone would give it away, so until she's been told which, any will do.
 fn is_coming_home(figure: Figure, told: Stone?, time: Time) -> Bool {
+  claim if told is some(stone) { result == lands_near(figure, stone, time) }
+  claim if told is none {
+    result == any stone: Stone { lands_near(figure, stone, time) }
+  }
+
   :lands(hit) = light.fate(figure, time) else return false
-  Stone.all.any(stone => {
-    (told is none or told == stone) and (hit.at - stone.center).length() <= lingering_reach
-  })
+  if told is some(stone) { return is_near(hit, stone) }
+  Stone.all.any(stone => is_near(hit, stone))
+}
+
+fn is_near(hit: Hit, stone: Stone) -> Bool {
+  claim result == is_within_a_meter(hit, stone)
+
+  (hit.at - stone.center).length() <= lingering_reach
 }
 
 spec fn lands_near(figure: Figure, stone: Stone, time: Time) -> Bool {
-  light.fate(figure, time) is :lands(hit) and (hit.at - stone.center).length() <= 1.0
+  light.fate(figure, time) is :lands(hit) and is_within_a_meter(hit, stone)
+}
+
+spec fn is_within_a_meter(hit: Hit, stone: Stone) -> Bool {
+  opaque
+  (hit.at - stone.center).length() <= 1.0
 }
 
 // From the hare on, timing the hours can't tell her which stone a figure's riddle is about.
