@@ -115,12 +115,12 @@ rules the right time and place, and shows and saves their answers, is only teste
   fits or she has had the fourth nudge. That the verse, the advice and the chalk keep it back too is
   only tested.
 - **The hours linger just when the sought figure lands within 1 m of the middle of its stone,** or
-  of any marked stone until she's been told which. A minute then lasts 200 ms, and otherwise 40 ms.
+  of any marked stone until she's been told which. A move then takes 200 ms, and otherwise 40 ms.
   Where the figure lands, and that the page waits that long, are only tested.
 - **From the hare on, the pace is the same whichever stone is the riddle's,** until the fourth
   nudge.
-- **Each move of the passing hours goes forward by one to ten minutes,** and by just one until the
-  sun is 6° below the horizon. That a move at night never jumps past sunrise is only tested,
+- **Each move of the passing hours goes forward by one to ten minutes,** and by just one unless the
+  sun is 6° or more below the horizon. That a move at night never jumps past sunrise is only tested,
   from every minute of the year.
 - **A chain has seven riddles, and no two share a figure or a stone.** It starts with as many stones
   open as it's given. That a seed leads to a chain at all is only tested.
