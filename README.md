@@ -98,45 +98,52 @@ dials or where you stood. Everyone's first chain is the same, and "Begin again" 
 
 ## What's proved, and what's tested
 
-These are proved, for calls that return. Each says where its proof stops. That the page gives the
-rules the right time and place, and shows and saves their answers, is only tested.
+The proofs are about the rules, and don't rule out a panic or a hang. They rest on three things that
+are only tested:
 
-- **No riddle exists that hasn't passed the check for obstruction,** which runs whenever one is
-  made. The figure's middle is on the stone, and no leaf overlaps the figure. Following a ray,
-  overlapping two shapes and finding the stonework that's in the way are only tested.
-- **The builder's time fits every riddle's clue, and from the hare on no other stone does,** on any
-  day, at any minute when the figure's ray is aimed at that stone. A clue is the day, hour and
-  setting that a verse is written from, and it's checked whenever a riddle is made. Finding those
-  minutes is only tested, and so is that the verse's words match the clue and tell no more than it
-  takes.
-- **Bell words and the sun's height allow just the minutes given above.** The days that a month or a
-  season allows, and each stone's setting, are only tested.
-- **From the hare on, the caption is worded without knowing the riddle's stone,** until the moment
-  fits or she has had the fourth nudge. That the verse, the advice and the chalk keep it back too is
+- **The geometry:** where the sun, the leaves and her eyes are, which stone a ray lands on, what's
+  in her sight, and whether two shapes overlap.
+- **The page:** that it gives the rules the right time, place and nudge, waits as long as they say,
+  and shows and saves their answers.
+- **What a verse allows.** A verse is written from a *clue*, which is its days, its hours and maybe
+  a setting, and the proofs speak of the clue. That the words match it is only tested. So is that a
+  clue refuses just the wrong days, hours and settings.
+
+Given those, these are proved:
+
+- **Every riddle has passed the check for obstruction,** which runs whenever one is made. At the
+  builder's time, the figure's middle is on the stone and no leaf touches a circle round that
+  middle. That the circle holds the whole figure, and that the check finds any stonework in the way,
+  are only tested.
+- **A riddle's clue allows the builder's time, and from the hare on it fits no other stone** all
+  year. That's checked whenever a riddle is made, at the minutes when the figure's ray is aimed at
+  another stone. That it misses no such minute, and that a verse tells no more than it takes, are
   only tested.
-- **The hours linger just when the sought figure lands within 1 m of the middle of its stone,** or
-  of any marked stone until she's been told which. A move then takes 200 ms, and otherwise 40 ms.
-  Where the figure lands, and that the page waits that long, are only tested.
-- **From the hare on, the pace is the same whichever stone is the riddle's,** until the fourth
-  nudge.
-- **Each move of the passing hours goes forward by one to ten minutes,** and by just one unless the
-  sun is 6° or more below the horizon. That a move at night never jumps past sunrise is only tested,
-  from every minute of the year.
+- **Each bell, and each way that the sun stands, covers just the minutes given above.**
 - **A chain has seven riddles, and no two share a figure or a stone.** It starts with as many stones
-  open as it's given. That a seed leads to a chain at all is only tested.
-- **Witnessing opens the current riddle's stone** if its figure is on it, the visitor is watching it
-  and, from the hare on, the clue allows that moment. Otherwise it changes nothing. Just that one
-  stone opens, it was shut before, and none closes. Witnessing at the builder's own time always
-  opens it. Where the figure is, the wait of a second and a half, and that nothing opens while the
-  chapel is hidden are only tested.
+  open as the save says. That every seed leads to a chain is only tested.
+- **The current riddle's stone opens just when she watches its figure rest on it,** and from the
+  hare on, only at a moment that its clue allows. Watching at the builder's own time always opens
+  it. No other stone opens, and none closes. The wait of a second and a half, and that nothing opens
+  while the chapel is hidden, are only tested.
+- **She's watching a stone just when its middle is within 4.5 m, within 35° and in sight.** That
+  every stone can be watched from somewhere is only tested.
+- **No stone opens while the sun is down, or while a leaf covers the figure's middle.**
 - **Only an open stone has something behind it:** its own riddle, and the one that comes next.
-- **She's watching a stone just when its middle is within 4.5 m, within 35° and in sight.** Where
-  her eyes are, and what's in sight, are only tested.
-- **No stone opens while the sun is down, or while a leaf covers the figure's middle.** Where the
-  sun and the leaves are, and whether a point is under a leaf, are only tested.
-- **However she moves, by keys or by a click, she's at a spot that passes the check for standing
-  room.** The check runs on every move. That it keeps her 0.4 m from stone, and that she goes round
-  things and doesn't jump over them, are only tested.
+- **From the hare on, the caption is worded without knowing the riddle's stone,** until the moment
+  fits or a nudge has named the stone. That only the fourth nudge names it, and that the verse, the
+  advice and the chalk keep it back, are only tested.
+- **From the hare on, the hours' pace is the same whichever stone is the riddle's,** until that
+  nudge.
+- **The hours linger just when the sought figure lands within 1 m of the middle of its stone,** or
+  of any marked stone until she's been told which. They then wait 200 ms between moves, and
+  otherwise 40 ms. A device that paints more slowly than that takes longer.
+- **Passing hours always move forward:** by one minute, or by up to ten while the sun is 6° or more
+  below the horizon. That they never jump past sunrise is only tested, from every minute of the
+  year.
+- **Wherever she is, the spot has passed the check for standing room,** which runs on every move.
+  That it keeps her 0.4 m from stone, and that she goes round things and doesn't jump over them, are
+  only tested.
 - **"Begin again" runs only after she has said yes in a dialog.** That doesn't rule out other code
   that writes the save.
 - **No key press both moves her and runs a shortcut,** on any keyboard layout. A key that could do
@@ -144,7 +151,7 @@ rules the right time and place, and shows and saves their answers, is only teste
 
 The last two rest on Stet's experimental model of a page.
 
-These are only tested:
+This is how the rest is tested:
 
 - The sun's position, against almanac figures, and on every day against a second formula.
 - The patches of light. On generated times, they're compared with rays that are followed one at a
