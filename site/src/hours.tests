@@ -112,17 +112,62 @@ test "with all seven stones open, the hours don't linger" {
   expect time_until(tab, 15, 19) == 2160ms
 }
 
-test "if she starts the hours while she's watching, she still has to watch for as long" {
-  set_time_limit(120s)
-  (minute, opened) = each((44, 1), (58, 0))  // From 14:58 the bird leaves too soon.
+fn at_the_second_step() -> BrowserTab {
   tab = enter()
   tab.click("Walk to the spiral on the second step")
   wait(3s)
-  pass_from(tab, 83, 14, minute)
-  wait(1380ms)
-  expect open_stones(tab) == 0 and is_running(tab)
+  tab
+}
+
+fn is_stopped_at(tab: BrowserTab, clock: Str) -> Bool {
+  clock_text(minute_shown(tab)) == clock and not is_running(tab)
+}
+
+test "asking for the hours while she's watching does nothing, and the stone opens as usual" {
+  set_time_limit(120s)
+  (minute, is_by_key) = (each(44, 58), each(true, false))
+  tab = at_the_second_step()
+  set_dials(tab, 83, 14, minute)
+  if is_by_key { tab.press("p") } else { tab.click("Let the hours pass") }
+  expect is_stopped_at(tab, "14:{minute}")
+  wait(1400ms)
+  expect open_stones(tab) == 0 and is_stopped_at(tab, "14:{minute}")
   wait(150ms)
-  expect open_stones(tab) == opened
+  expect open_stones(tab) == 1 and is_stopped_at(tab, "14:{minute}")
+}
+
+test "a P that was meant to stop the hours doesn't start them, then or after the discovery" {
+  set_time_limit(120s)
+  tab = at_the_second_step()
+  pass_from(tab, 83, 14, 40)
+  wait(900ms)
+  expect is_stopped_at(tab, "14:44")
+  tab.press("p")
+  wait(2s)
+  expect caption(tab) == "The stone slides open."
+  tab.press("p")
+  wait(12s)
+  expect tab.is_visible("Behind the spiral on the second step") and is_stopped_at(tab, "14:44")
+  tab.click("Walk on")
+  wait(2s)
+  expect is_stopped_at(tab, "14:44")
+  tab.press("p")
+  wait(20ms)
+  expect time_until(tab, 14, 49) == 200ms
+}
+
+test "once she has looked away, she can start the hours as usual" {
+  set_time_limit(120s)
+  tab = at_the_second_step()
+  set_dials(tab, 83, 14, 44)
+  tab.focus("Inside the chapel")  // On the dial, the arrow would turn the hour.
+  tab.key_down("left")
+  wait(1s)
+  tab.key_up("left")
+  tab.press("p")
+  wait(20ms)
+  expect time_until(tab, 14, 54) == 2s
+  expect is_running(tab) and open_stones(tab) == 0
 }
 
 test "the guide says that the hours linger" {
