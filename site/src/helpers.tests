@@ -18,6 +18,12 @@ pub fn enter(is_still: Bool = true) -> BrowserTab {
 
 pub fn settle() { wait(400ms) }
 
+pub fn hold(tab: BrowserTab, key: Str, time: Duration) {
+  tab.key_down(key)
+  wait(time)
+  tab.key_up(key)
+}
+
 pub fn lens_of(tab: BrowserTab, visitor: Visitor) -> Camera {
   box = tab.bounding_box(css("canvas.chapel"))
   Camera(visitor, spot(box.width, box.height))

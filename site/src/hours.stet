@@ -4,9 +4,18 @@ import ./nudges
 import ./pilgrimage
 import ./rules/calendar { Time, wrap_day, wrap_minute }
 import ./rules/pace
+import ./walking
 
 pub var time = Time { day: 96, minute: 12 * 60 + 20 }
 pub var is_passing = false
+
+// Whatever has started them, the hours never carry the light off a stone that she's watching at a
+// moment that opens it, and never pass while a stone slides or behind a discovery.
+tested claim if @is_passing and attention.is_on_chapel {
+  not pilgrimage.chain.is_witnessed(@time, walking.visitor)
+}
+
+tested claim if @is_passing { pilgrimage.slid == 1.0 and pilgrimage.discovery is none }
 
 // A hand on either dial stops the hours from passing.
 pub fn set_day(day: Int) {

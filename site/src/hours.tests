@@ -1,5 +1,6 @@
+import random
 import test_tabs { BrowserTab, css, wait }
-import ./helpers { caption, enter, open_stones, set_dials }
+import ./helpers { caption, enter, hold, open_stones, set_dials }
 import ./rules/calendar { clock_text }
 
 with test_tabs
@@ -161,13 +162,76 @@ test "once she has looked away, she can start the hours as usual" {
   tab = at_the_second_step()
   set_dials(tab, 83, 14, 44)
   tab.focus("Inside the chapel")  // On the dial, the arrow would turn the hour.
-  tab.key_down("left")
-  wait(1s)
-  tab.key_up("left")
+  hold(tab, "left", 1s)
   tab.press("p")
   wait(20ms)
   expect time_until(tab, 14, 54) == 2s
   expect is_running(tab) and open_stones(tab) == 0
+}
+
+test "a discovery that another tab brings back stops the hours" {
+  set_time_limit(120s)
+  tab = at_the_second_step()
+  set_dials(tab, 83, 14, 55)
+  wait(4s)
+  tab.store(:local, "progress", `{"seed":842,"solved":0}`)
+  pass_from(tab, 83, 9, 0)
+  expect is_running(tab)
+  tab.store(:local, "progress", `{"seed":842,"solved":1}`)
+  wait(1s)
+  expect tab.is_visible("Behind the spiral on the second step") and is_stopped_at(tab, "9:00")
+}
+
+type Deed = press_p | click_pass | set_hour | look_away | look_back | read_guide | stay
+
+fn is_at_a_stone(tab: BrowserTab) -> Bool {
+  caption(tab).ends_with("Keep watching…") or caption(tab) == "The stone slides open."
+}
+
+test "whatever she does, asking for the hours works just when no stone is holding her" {
+  set_time_limit(5m)
+  var luck = random.new(each(1, 2)), refused = 0, granted = 0
+  tab = at_the_second_step()
+  set_dials(tab, 83, 14, 42)
+  for _ in 0..40 {
+    if tab.is_visible("Walk on") {
+      tab.click("Walk on")
+      expect not is_running(tab)
+      tab.store(:local, "progress", `{"seed":842,"solved":0}`)
+    }
+
+    deed = Deed.all[luck.below(Deed.all.size)]
+    (was_held, was_running) = (is_at_a_stone(tab), is_running(tab))
+    match deed {
+      :press_p => tab.press("p")
+      :click_pass => tab.click("Let the hours pass")
+      :set_hour => set_dials(tab, 83, 14, 42 + luck.below(18))
+      :look_away => {
+        tab.focus("Inside the chapel")
+        hold(tab, "left", 800ms)
+      }
+      :look_back => {
+        tab.click("Walk to the spiral on the second step")
+        wait(1s)
+      }
+      :read_guide => {
+        tab.click("Help")
+        tab.press("escape")
+      }
+      :stay => wait(1s)
+    }
+
+    if deed is :press_p | :click_pass {
+      expect is_running(tab) == (not was_held and not was_running)
+      if was_held { refused += 1 } else { granted += 1 }
+    }
+
+    (is_held, minute) = (is_at_a_stone(tab), minute_shown(tab))
+    wait(250ms)
+    if is_held { expect minute_shown(tab) == minute }
+  }
+
+  expect refused > 0 and granted > 0  // Otherwise this seed no longer tests anything.
 }
 
 test "the guide says that the hours linger" {

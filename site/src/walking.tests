@@ -1,14 +1,8 @@
 import test_tabs { BrowserTab, css, wait }
-import ./helpers { enter, her_spot, pixel_of, reading, settle, stand }
+import ./helpers { enter, her_spot, hold, pixel_of, reading, settle, stand }
 import ./rules/space { point }
 
 with test_tabs
-
-fn hold(tab: BrowserTab, key: Str, time: Duration) {
-  tab.key_down(key)
-  wait(time)
-  tab.key_up(key)
-}
 
 test "she walks the way she faces while a key is held, and stops when it's let go" {
   tab = enter()
