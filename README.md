@@ -80,8 +80,11 @@ for the stone. `?` lists the keys.
 - **Lingering doesn't give a stone away.** Until a verse or the fourth nudge has named the stone,
   the hours linger alike at every marked stone, open or shut. After that, they linger only there.
 - **Passing hours show every minute of daylight, in order,** and skip or repeat none. Lingering
-  never stops them or opens a stone. They stop when she turns a dial, or begins to watch the figure
-  on its stone at a moment that opens it.
+  never stops them or opens a stone. They stop when she turns a dial.
+- **The hours never carry the light off a stone that she's watching** at a moment that opens it, and
+  never pass while that stone slides or its discovery is shown. They stop then, and stay stopped
+  until she starts them afterward, or after looking away. Asking for them meanwhile does nothing,
+  and isn't remembered. She can still turn the dials by hand.
 - **Some marked stones are only decoys.** No chain asks for the cross on the altar or on the floor.
 - **Nothing happens behind her back.** While the letter or the guide is open, or the page is hidden,
   the hours wait and no stone opens.

@@ -28,8 +28,15 @@ pub fn set_minute(minute: Int) {
   pause()
 }
 
-pub fn pause() { @is_passing = false }
+fn pause() { @is_passing = false }
 pub fn toggle_passing() { @is_passing = not @is_passing }
+
+// This also undoes a request for the hours before it shows, so none is remembered.
+task stop_for_stone {
+  run while @is_passing and (pilgrimage.is_witnessing or pilgrimage.is_busy)
+
+  pause()
+}
 
 task pass {
   run while @is_passing and attention.is_on_chapel

@@ -1,5 +1,5 @@
 import random
-import test_tabs { BrowserTab, css, wait }
+import test_tabs { BrowserTab, css, role, wait }
 import ./helpers { caption, enter, hold, open_stones, set_dials }
 import ./rules/calendar { clock_text }
 
@@ -24,9 +24,10 @@ fn minute_shown(tab: BrowserTab) -> Int {
   tab.attribute("Hour", "aria-valuenow")?.to_int() else panic("the dial has a setting")
 }
 
-fn is_running(tab: BrowserTab) -> Bool {
-  tab.attribute("Let the hours pass", "aria-pressed") == "true"
-}
+// Its tooltip has the same words.
+fn pass_button() -> Text { role(:button, "Let the hours pass") }
+
+fn is_running(tab: BrowserTab) -> Bool { tab.attribute(pass_button(), "aria-pressed") == "true" }
 
 // How long the dial takes to reach a time. It has to show every minute on the way, in order.
 fn time_until(tab: BrowserTab, hour: Int, minute: Int) -> Duration {
@@ -204,18 +205,18 @@ test "whatever she does, asking for the hours works just when no stone is holdin
     (was_held, was_running) = (is_at_a_stone(tab), is_running(tab))
     match deed {
       :press_p => tab.press("p")
-      :click_pass => tab.click("Let the hours pass")
+      :click_pass => tab.click(pass_button())
       :set_hour => set_dials(tab, 83, 14, 42 + luck.below(18))
       :look_away => {
         tab.focus("Inside the chapel")
         hold(tab, "left", 800ms)
       }
       :look_back => {
-        tab.click("Walk to the spiral on the second step")
+        tab.click(role(:button, "Walk to the spiral on the second step"))
         wait(1s)
       }
       :read_guide => {
-        tab.click("Help")
+        tab.press("?")
         tab.press("escape")
       }
       :stay => wait(1s)

@@ -28,7 +28,7 @@ pub live discovery: Find? = if @unread is some(stone) { @chain.behind(stone) } e
 
 pub live is_busy = unveil.running or @discovery is not none
 
-live is_witnessing =
+pub live is_witnessing =
   attention.is_on_chapel and not @is_busy and @chain.is_witnessed(hours.time, walking.visitor)
 
 pub live vigil = if @is_witnessing { @watched } else { 0.0 }
@@ -38,7 +38,6 @@ task keep_vigil {
   run while @is_witnessing
   restart on @saved.value
 
-  hours.pause()
   for tick in 0..=20 {
     @watched = F64(tick) / 20.0
     await sleep(70ms)
