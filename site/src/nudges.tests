@@ -151,3 +151,41 @@ test "no verse or advice pushes the dials down" {
     }
   }
 }
+
+fn at_the_key() -> BrowserTab {
+  tab = enter()
+  tab.store(:local, "progress", `{"seed":842,"solved":3}`)
+  tab
+}
+
+fn advice(tab: BrowserTab) -> Text { tab.texts(css(".advice")).join("") }
+
+test "a double click on the hour doesn't also name the stone" {
+  set_time_limit(120s)
+  tab = at_the_key()
+  for request in ["Chalk its path for me", "Tell me the day"] {
+    tab.click(request)
+    wait(1s)
+  }
+
+  tab.double_click("Tell me the hour")
+  expect advice(tab) == "The builder’s day is 13 January, at 10:22."
+  expect dots_near(tab, :east_pillar) == 0 and tab.is_enabled("Tell me the stone")
+  wait(1s)
+  tab.click("Tell me the stone")
+  expect advice(tab).contains("His stone is the arrow on a pillar")
+}
+
+test "two quick presses of Enter give one nudge, and the focus stays for the next" {
+  set_time_limit(120s)
+  tab = at_the_key()
+  tab.press_in("Chalk its path for me", "enter")
+  wait(200ms)
+  tab.press("enter")
+  expect advice(tab).starts_with("The dots are its path today.")
+  for ending in ["is 13 January.", "at 10:22.", "the arrow on a pillar, circled in chalk."] {
+    wait(1s)
+    tab.press("enter")
+    expect advice(tab).ends_with(ending)
+  }
+}
