@@ -1,3 +1,4 @@
+import random
 import test_tabs { BrowserTab, css, wait }
 import ./helpers {
   caption, color_seen, enter, is_shade, open_stones, set_dials, settle, stand, verse,
@@ -187,5 +188,79 @@ test "two quick presses of Enter give one nudge, and the focus stays for the nex
     wait(1s)
     tab.press("enter")
     expect advice(tab).ends_with(ending)
+  }
+}
+
+type Press = click | double_click | tap | enter | space | held_enter | held_shift_enter | held_space
+
+// Returns how long the press took.
+fn press_for_nudge(tab: BrowserTab, press: Press) -> Duration {
+  button = css(".inscription .link")
+  tab.focus(button)
+  match press {
+    :click => tab.click(button)
+    :double_click => tab.double_click(button)
+    :tap => tab.tap(button)
+    :enter => tab.press("enter")
+    :space => tab.press("space")
+    :held_enter => return hold_repeating(tab, "enter")
+    :held_space => return hold_repeating(tab, "space")
+    :held_shift_enter => {
+      tab.key_down("shift")
+      taken = hold_repeating(tab, "enter")
+      tab.key_up("shift")
+      return taken
+    }
+  }
+
+  0ms
+}
+
+fn hold_repeating(tab: BrowserTab, key: Str) -> Duration {
+  tab.key_down(key)
+  for _ in 0..5 {
+    wait(200ms)
+    tab.key_repeat(key)
+  }
+
+  tab.key_up(key)
+  1s
+}
+
+fn nudges_given(tab: BrowserTab) -> Int {
+  Nudge.all.find_where(nudge => tab.is_visible(nudge.request)) else Nudge.all.size
+}
+
+test "any kind of press gives one nudge, or none within half a second of the last nudge" {
+  set_time_limit(5m)
+  var luck = random.new(1), presses = List<(Press, Duration)>()
+  for press in Press.all {
+    for gap in [10ms, 240ms, 480ms, 520ms] { presses.push((press, gap)) }
+  }
+
+  luck.shuffle(edit presses)
+  tab = at_the_key()
+  var since_nudge = 1m, count = 0, solved = 3
+  for (press, gap) in presses {
+    wait(gap)
+    since_nudge += gap
+    taken = press_for_nudge(tab, press)
+
+    // Space works a button as it comes up, and Enter as it goes down.
+    delay = if press == :held_space { taken } else { 0ms }
+    if since_nudge + delay > 500ms {
+      count += 1
+      since_nudge = taken - delay
+    } else {
+      since_nudge += taken
+    }
+
+    expect (press, gap, nudges_given(tab)) == (press, gap, count)
+
+    // Another riddle takes over while there's still room for a nudge too many.
+    if count == 3 {
+      (solved, count) = (7 - solved, 0)
+      tab.store(:local, "progress", `{"seed":842,"solved":` + "{solved}}")
+    }
   }
 }
