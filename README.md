@@ -73,6 +73,8 @@ for the stone. `?` lists the keys.
   verse, the light and her nudges tell her. The caption names any marked stone that the figure is
   on, and the first of the day, the hour and the setting that's wrong. The fourth nudge names the
   stone, and brings the chalk's circle and the caption's distance. The moment must still fit.
+- **One press or double click gives one nudge at most,** however long it's held. Once a nudge is
+  given, another press within half a second gives none, whether by mouse, finger or key.
 - **The hours linger as the light comes home.** They pass at 25 minutes a second, and faster at
   night. But they go at five while the middle of the figure that she's seeking lands within 1 m of
   the middle of its stone, on any day, wherever she stands or looks. No other figure counts, and

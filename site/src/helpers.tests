@@ -76,6 +76,12 @@ pub fn set_dials(tab: BrowserTab, day: Int, hour: Int, minute: Int) {
   press_rim(tab, "Hour", F64(hour * 60 + minute) / 1440.0)
 }
 
+// Waits afterward, until the next nudge can be asked for.
+pub fn take_nudge(tab: BrowserTab, request: Str) {
+  tab.click(request)
+  wait(600ms)
+}
+
 pub fn caption(tab: BrowserTab) -> Text { tab.texts(css(".caption")).join("") }
 pub fn verse(tab: BrowserTab) -> Text { tab.texts(css(".inscription .verse p")).join(" ") }
 pub fn open_stones(tab: BrowserTab) -> Int { tab.count(css(".stone.open")) }

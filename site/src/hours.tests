@@ -1,6 +1,6 @@
 import random
 import test_tabs { BrowserTab, css, role, wait }
-import ./helpers { caption, enter, hold, open_stones, set_dials }
+import ./helpers { caption, enter, hold, open_stones, set_dials, take_nudge }
 import ./rules/calendar { clock_text }
 
 with test_tabs
@@ -82,7 +82,7 @@ test "on 13 January the key lingers at any marked stone, and once she's told, on
   (is_told, past_the_ring) = each((true, 400ms), (false, 2s))
   tab = with_stones_open(3)
   for request in ["Chalk its path for me", "Tell me the day", "Tell me the hour"] {
-    tab.click(request)
+    take_nudge(tab, request)
   }
 
   if is_told { tab.click("Tell me the stone") }

@@ -1,7 +1,7 @@
 import random
 import test_tabs { BrowserTab, css, wait }
 import ./helpers {
-  caption, color_seen, enter, is_shade, open_stones, set_dials, settle, stand, verse,
+  caption, color_seen, enter, is_shade, open_stones, set_dials, settle, stand, take_nudge, verse,
 }
 import ./rules/chapel
 import ./rules/light
@@ -16,12 +16,11 @@ test "nudges give the path, the day and the hour, and end with their riddle" {
   tab = enter()
   :lands(later) = light.fate(:bird, Time { day: 96, minute: 13 * 60 + 15 }) else panic("it's lit")
   expect is_shade(color_seen(tab, on_arrival, later.at))
-  tab.click("Chalk its path for me")
-  settle()
+  take_nudge(tab, "Chalk its path for me")
   expect color_seen(tab, on_arrival, later.at).g > 190
   expect tab.has_text(css(".advice"), "until they cross the stone that’s circled in chalk")
 
-  tab.click("Tell me the day")
+  take_nudge(tab, "Tell me the day")
   expect tab.texts(css(".advice")) == ["The builder’s day is 25 March."]
   tab.click("Tell me the hour")
   expect tab.texts(css(".advice")) == ["The builder’s day is 25 March, at 14:55."]
@@ -94,8 +93,7 @@ test "in an old save at the key, only the fourth nudge names and circles the sto
     ("Tell me the day", "The builder’s day is 13 January."),
     ("Tell me the hour", "The builder’s day is 13 January, at 10:22."),
   ] {
-    tab.click(request)
-    settle()
+    take_nudge(tab, request)
     expect tab.texts(css(".advice")) == [advice]
     expect tab.attribute(css(".chalk"), "d") != "" and dots_near(tab, :east_pillar) == 0
     expect is_shade(color_seen(tab, walker, on_ring))
@@ -147,9 +145,11 @@ test "no verse or advice pushes the dials down" {
     tab.store(:local, "progress", `{"seed":999999999,"solved":` + "{solved}}")
     expect tab.bounding_box(css(".dials")).y == top
     for _ in 0..(if solved < 2 { 3 } else { 4 }) {
-      tab.click(css(".inscription .link"))
+      take_nudge(tab, css(".inscription .link"))
       expect tab.bounding_box(css(".dials")).y == top
     }
+
+    expect tab.is_disabled("That’s all there is to tell")
   }
 }
 
