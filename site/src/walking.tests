@@ -37,6 +37,51 @@ test "a held key goes on moving her, whichever other key is pressed and let go" 
   }
 }
 
+// A key that's let go during any of these may never be reported.
+type Interruption = another_tab | letter | guide | context_menu | command_key
+
+test "whatever might hide a key's release stops her, until a key goes down again" {
+  set_time_limit(5m)
+  interruption = each(Interruption.all)
+  tab = enter()
+  for key in ["w", "s", "a", "d", "up", "down", "left", "right"] {
+    before = tab.attribute(css(".sight"), "transform")
+    tab.key_down(key)
+    settle()
+    stopped = tab.attribute(css(".sight"), "transform")
+    expect stopped != before
+    match interruption {
+      :another_tab => {
+        tab.hide()
+        tab.show()
+      }
+      :letter => {
+        tab.press("b")
+        tab.press("escape")
+      }
+      :guide => {
+        tab.press("?")
+        tab.press("escape")
+      }
+      :context_menu => tab.right_click("Inside the chapel")
+      :command_key => tab.press("meta")
+    }
+
+    settle()
+    expect tab.attribute(css(".sight"), "transform") == stopped
+    tab.key_up(key)
+  }
+}
+
+test "a walk that she asked for goes on when she's back from another tab" {
+  tab = enter()
+  tab.click("Walk to the ring on the third step")
+  tab.hide()
+  tab.show()
+  wait(3s)
+  expect (her_spot(tab) - Stone.third_step.center.xy()).length() < 3.0
+}
+
 // A whole second's stride would take her from y = 0.5 to the free floor behind the pillar.
 test "a slow frame doesn't carry her through a pillar" {
   set_time_limit(120s)
