@@ -91,6 +91,10 @@ for the stone. `?` lists the keys.
 - **Nothing happens behind her back.** While the letter or the guide is open, or the page is hidden,
   the hours wait and no stone opens.
 - **A verse tells the truth** about the builder's day and hour, however little it tells.
+- **She moves only while a walking key is really down,** or on a walk or drag that she asked for.
+  Held keys are let go whenever their release could be missed: in another window or tab, in a dialog
+  or the browser's menu, or under the Command key. After Back and Forward she stands still, and no
+  walk or drag goes on.
 - **She always has standing room,** 0.4 m from the walls and from all stonework but the steps.
 - **A walk to a stone ends with all of it in view,** wherever she starts.
 - **On the plan she's a small figure, and never a dot.** The "N" is outside the walls, where no

@@ -64,10 +64,12 @@ class Tab {
     return this.run((selector, name) => document.querySelector(selector).getAttribute(name), selector, name)
   }
 
-  // A point of an element, as shares of its width and height.
+  // Scrolls to an element, and returns the point at these shares of its width and height.
   point_of(selector, across = 0.5, down = 0.5) {
     return this.run((selector, across, down) => {
-      const box = document.querySelector(selector).getBoundingClientRect()
+      const element = document.querySelector(selector)
+      element.scrollIntoView({ block: "nearest", behavior: "instant" })
+      const box = element.getBoundingClientRect()
       return { x: box.x + box.width * across, y: box.y + box.height * down }
     }, selector, across, down)
   }

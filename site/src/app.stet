@@ -35,6 +35,9 @@ fn press(event: KeyEvent) {
   // Still, no press both moves her and runs a shortcut.
   claim walking.press never called or help.press never called
 
+  // While Command is down, a Mac doesn't report that any other key is let go.
+  if event.meta { walking.release_all() }
+
   // Walking wins, since every shortcut has a control of its own.
   if walking.is_walking_key(event) { walking.press(event) } else { help.press(event) }
 }

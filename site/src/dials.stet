@@ -1,6 +1,7 @@
 // The two dials. Each starts at the bottom and runs clockwise, so noon and summer are at the top.
 import icons { Icon }
 import math { tau }
+import ./attention
 import ./hours
 import ./pilgrimage
 import ./rules/calendar { Bell, Feast, Month, days_in_year, minutes_in_day }
@@ -144,6 +145,13 @@ view Dial(
   on.turn: Int,
 ) {
   var is_held = false
+
+  // A drag that's let go on another page is never reported.
+  task end_drag {
+    restart on attention.is_on_chapel
+
+    @is_held = false
+  }
 
   fn grab(event: PointerEvent) {
     // The middle has no direction to speak of, so a press there would throw the dial anywhere.

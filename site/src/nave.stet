@@ -1,6 +1,7 @@
 // The view into the chapel.
 import browser
 import extra/gestures
+import ./attention
 import ./hours
 import ./nudges
 import ./paint/brush { Brush }
@@ -29,6 +30,13 @@ pub view Nave() {
     restart on walking.visitor
 
     @pointed_at = none
+  }
+
+  // A drag that's let go on another page is never reported.
+  task end_drag {
+    restart on attention.is_on_chapel
+
+    @pointers = gestures.Pointers.new()
   }
 
   <canvas

@@ -33,7 +33,7 @@ pub fn go_to_stone(stone: Stone) { @walk = route.to_stone(@visitor.at, stone) }
 
 pub fn halt() {
   @walk = none
-  @held = Set<Text>()
+  release_all()
 }
 
 pub fn look(left: F64, up: F64) {
@@ -54,12 +54,21 @@ pub fn press(event: KeyEvent) {
 }
 
 pub fn release(event: KeyEvent) { @held.swap_remove(event.code) }
+pub fn release_all() { @held = Set<Text>() }
 
-// A key that's let go in another window is never reported.
-task release_all {
+// A key that's let go in another window, or in the browser's menu, is never reported.
+task release_unheard_keys {
   loop {
-    await Window.wait_for(["blur"])
-    @held = Set<Text>()
+    await Window.wait_for(["blur", "contextmenu"])
+    release_all()
+  }
+}
+
+// The browser can freeze the page when she leaves it, with no blur, and bring it back as it was.
+task halt_on_leaving {
+  loop {
+    await Window.wait_for(["pagehide"])
+    halt()
   }
 }
 
