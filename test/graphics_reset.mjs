@@ -36,3 +36,43 @@ await visit(async (tab, command) => {
   await tab.until(() => restored.size === canvases.size)
   assert(await state_of(tab) === before, "The chapel isn't as it was before the crash.")
 }, { flags, before_load: watch_canvases })
+
+// Stands in for the browser, which can't be told which canvases to lose or in what order to give
+// them back. Whatever is drawn on a canvas while it's lost is gone, and can't be copied to another.
+async function lose_and_restore(positions, meanwhile) {
+  const frame = () => new Promise(requestAnimationFrame)
+  const lost = positions.map(position => [...canvases][position])
+  const pens = CanvasRenderingContext2D.prototype, draw_image = pens.drawImage
+  pens.drawImage = function (source, ...place) {
+    if (!lost.includes(source)) draw_image.call(this, source, ...place)
+  }
+
+  for (const canvas of lost) canvas.dispatchEvent(new Event("contextlost"))
+  for (const label of meanwhile) {
+    document.querySelector(`[aria-label="${label}"]`).click()
+    await frame().then(frame)
+  }
+
+  while (lost.length > 0) {
+    const canvas = lost.shift()
+    canvas.getContext("2d").reset()
+    canvas.dispatchEvent(new Event("contextrestored"))
+    await frame().then(frame)
+  }
+
+  pens.drawImage = draw_image
+}
+
+// Each canvas is lost by itself, and with all the others as the last to come back.
+await visit(async tab => {
+  const before = await state_of(tab)
+  const all = await tab.run(() => [...canvases].map((_, position) => position))
+  for (const last of all) {
+    for (const lost of [[last], [...all.filter(other => other !== last), last]]) {
+      for (const meanwhile of [[], ["Two minutes later", "Two minutes earlier"]]) {
+        await tab.run(lose_and_restore, lost, meanwhile)
+        assert(await state_of(tab) === before, `The chapel isn't as it was after losing canvases ${lost}.`)
+      }
+    }
+  }
+}, { before_load: watch_canvases })
