@@ -97,6 +97,8 @@ for the stone. `?` lists the keys.
   walk or drag goes on.
 - **She always has standing room,** 0.4 m from the walls and from all stonework but the steps.
 - **A walk to a stone ends with all of it in view,** wherever she starts.
+- **If the browser resets its graphics,** the chapel shows again as it was, within a second of the
+  browser restoring it.
 - **On the plan she's a small figure, and never a dot.** The "N" is outside the walls, where no
   light falls.
 - **A save holds a seed, and a seed must keep its chain:** its figures, stones and builder's times.

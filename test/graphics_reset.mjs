@@ -23,11 +23,13 @@ function watch_canvases() {
   }
 }
 
-// All that she sees, and her save.
+// The chapel as it shows on the screen, the dials and her save.
 async function state_of(tab) {
   await tab.frames(2)
-  const { data } = await tab.send("Page.captureScreenshot")
-  return data + await tab.run(() => JSON.stringify(localStorage))
+  const { x: width, y: height } = await tab.point_of("canvas.chapel", 1, 1)
+  const clip = { x: 0, y: 0, width, height, scale: 1 }
+  const { data } = await tab.send("Page.captureScreenshot", { clip })
+  return data + await tab.run(() => document.querySelector(".dials").textContent + JSON.stringify(localStorage))
 }
 
 await visit(async (tab, command) => {

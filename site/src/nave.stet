@@ -18,7 +18,8 @@ import ./walking
 // A very dense screen is drawn at less than its full resolution, to keep walking smooth.
 const most_pixels = 2_200_000.0
 
-// The motes that belong to the latest picture.
+// What the picture shows, and the motes that belong to it.
+var painted: Scene? = none
 var motes = List<Mote>()
 
 pub view Nave() {
@@ -89,15 +90,17 @@ fn walk_toward(event: PointerEvent) {
 fn keep_painted(canvas: HTMLCanvasElement) {
   pen = canvas.get_context("2d") else return
   var painter = Painter(pen, hours.time)
-  var painted: Scene? = none
+
+  // After the browser resets its graphics, it gives each canvas back empty, in its own time.
+  for layer in painter.canvases() { layer.on_contextrestored(_ => @painted = none) }
   loop {
     _ = await Window.next_frame()
     latest = current_scene(size_of(canvas))
-    if painted == latest { continue }
+    if @painted == latest { continue }
     fit(canvas)
     painter.paint(latest)
     @motes = painter.motes(latest.camera)
-    painted = latest
+    @painted = latest
   }
 }
 

@@ -48,6 +48,9 @@ pub fn Painter.paint(edit self, scene: Scene) {
   if scene.vigil is some(vigil) { tablets.draw_vigil(brush, vigil) }
 }
 
+// Every canvas that goes into the picture.
+pub fn Painter.canvases(self) -> List<HTMLCanvasElement> { [@pen.canvas] + @layers.canvases() }
+
 pub fn Painter.motes(self, camera: Camera) -> List<Mote> {
   @lighting.shafts.filter_map(shaft => dust.mote_in(shaft, camera))
 }

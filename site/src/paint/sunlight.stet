@@ -22,6 +22,10 @@ fn spare_pen() -> CanvasRenderingContext2D {
   document.create_element("canvas").get_context("2d") else panic("the page has a canvas already")
 }
 
+pub fn Layers.canvases(self) -> List<HTMLCanvasElement> {
+  [@pools.canvas, @haze.canvas, @blur.canvas]
+}
+
 pub fn Layers.fit(self, picture: HTMLCanvasElement) {
   for (pen, shrink) in [(@pools, 1), (@haze, 4), (@blur, 12)] {
     (width, height) = (picture.width.ceil_div(shrink), picture.height.ceil_div(shrink))
