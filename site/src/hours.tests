@@ -235,6 +235,31 @@ test "whatever she does, asking for the hours works just when no stone is holdin
   expect refused > 0 and granted > 0  // Otherwise this seed no longer tests anything.
 }
 
+test "a held P starts or stops the hours once, and a held L keeps turning the dial" {
+  set_time_limit(120s)
+  tab = enter()
+  set_dials(tab, 83, 9, 0)
+  for is_started in [true, false] {
+    tab.key_down("p")
+    for _ in 0..5 {
+      wait(80ms)
+      tab.key_repeat("p")
+      expect is_running(tab) == is_started
+    }
+
+    tab.key_up("p")
+    minute = minute_shown(tab)
+    wait(400ms)
+    expect is_running(tab) == is_started and (minute_shown(tab) > minute) == is_started
+  }
+
+  set_dials(tab, 83, 9, 0)
+  tab.key_down("l")
+  for _ in 0..5 { tab.key_repeat("l") }
+  tab.key_up("l")
+  expect is_stopped_at(tab, "9:24")
+}
+
 test "the guide says that the hours linger" {
   tab = enter()
   tab.click("Help")
