@@ -87,6 +87,7 @@ for the stone. `?` lists the keys.
   never pass while that stone slides or its discovery is shown. They stop then, and stay stopped
   until she starts them afterward, or after looking away. Asking for them meanwhile does nothing,
   and isn't remembered. She can still turn the dials by hand.
+- **A held P counts once,** however long it's held. Holding J, L, I or K keeps turning the dials.
 - **Some marked stones are only decoys.** No chain asks for the cross on the altar or on the floor.
 - **Nothing happens behind her back.** While the letter or the guide is open, or the page is hidden,
   the hours wait and no stone opens.

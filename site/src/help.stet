@@ -25,7 +25,7 @@ pub fn press(event: KeyEvent) {
   match @listener.press(event, commands) else return {
     :add_minutes(count) => hours.set_minute(hours.time.minute + count)
     :add_days(count) => hours.set_day(hours.time.day + count)
-    :pass_hours => hours.toggle_passing()
+    :pass_hours => if not event.repeat { hours.toggle_passing() }
     :open_letter => letter.open()
     :open_help => open()
   }
