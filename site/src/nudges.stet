@@ -1,6 +1,5 @@
 // Help with the current riddle, given a little at a time.
 import ./hours
-import ./keys
 import ./pilgrimage
 import ./rules/alignment { Riddle }
 import ./rules/guidance { Nudge }
@@ -46,7 +45,6 @@ pub view Nudges(riddle: Riddle) {
     class="link"
     disabled={@next is none}
     on.click={if @next is some(nudge) { ask_for(nudge, event) }}
-    on.keydown={keys.ignore_held_enter(event)}
   >
     {@next?.request else "That’s all there is to tell"}
   </button>
