@@ -6,17 +6,10 @@ stones that they were designed to mark. The builder hid a letter behind seven of
 It's a web page that draws on a 2D canvas, written in Stet. Stet's pages are experimental, and this
 one has been tried only in Chromium.
 
-    stet run --watch    # serves the page, and prints its address
-    stet test           # needs Node 22.15 or later, and Chromium
+    stet run --watch       # serves the page, and prints its address
+    stet test --scripts    # needs Node 22.15 or later, and Chromium
     stet prove
-    stet release        # writes the site to site/dist
-
-## An open question for the owner
-
-- **Should the hours linger at other marked stones?** The ticket has them linger at the riddle's
-  stone, and not when the figure is far from every marked stone. Slowing at that one alone would
-  give it away, and only the light may do that. So from the hare on they linger at every marked
-  stone, until the fourth nudge names the right one. The bird and the fish linger only at their own.
+    stet release           # writes the site to site/dist
 
 ## How to play
 
@@ -79,15 +72,19 @@ for the stone. `?` lists the keys.
   night. But they go at five while the middle of the figure that she's seeking lands within 1 m of
   the middle of its stone, on any day, wherever she stands or looks. No other figure counts, and
   they never linger once all seven stones are open.
-- **Lingering doesn't give a stone away.** Until a verse or the fourth nudge has named the stone,
-  the hours linger alike at every marked stone, open or shut. After that, they linger only there.
-- **Passing hours show every minute of daylight, in order,** and skip or repeat none. Lingering
-  never stops them or opens a stone. They stop when she turns a dial.
+- **Lingering doesn't give a stone away.** From the hare on, the hours linger alike at every marked
+  stone, open or shut, until the fourth nudge. Once that or a verse has named the stone, they linger
+  only there.
+- **Passing hours show every minute of daylight, in order,** and skip or repeat none. A slow device
+  shows every minute too, even if the hours then pass more slowly. Lingering never stops them or
+  opens a stone. They stop when she turns a dial.
 - **The hours never carry the light off a stone that she's watching** at a moment that opens it, and
   never pass while that stone slides or its discovery is shown. They stop then, and stay stopped
   until she starts them afterward, or after looking away. Asking for them meanwhile does nothing,
   and isn't remembered. She can still turn the dials by hand.
 - **A held P counts once,** however long it's held. Holding J, L, I or K keeps turning the dials.
+- **Shortcuts go by letter and walking keys by place, and walking wins.** So on some keyboard
+  layouts a shortcut is out of reach, as P is on Dvorak and Colemak, and its button serves.
 - **Some marked stones are only decoys.** No chain asks for the cross on the altar or on the floor.
 - **Nothing happens behind her back.** While the letter or the guide is open, or the page is hidden,
   the hours wait and no stone opens.
@@ -189,6 +186,16 @@ This is how the rest is tested:
   minute, the nudges, the wait before a stone opens, looking away, interrupted drags, keys held
   together, windows of many shapes, saving, and two tabs at once, even if one misses the other's
   save.
+- That the hours never pass while she watches a stone that would open, while it slides or behind
+  its discovery. That's checked after every event of every page test, one of which acts at random.
+- One nudge for each kind of press, on both sides of the half second, and every shortcut and button
+  of the panel with its key held.
+- That a held key stops moving her after a dialog, another tab, a right click or the Command key.
+  No Mac was tried, and no real menu.
+- By the scripts in test/, on the built page and a real clock: Back and Forward during every walking
+  key, drag and walk; a slow double click; and a crash of the browser's graphics, with each canvas
+  also lost by itself. The chapel has to be back within two frames. That GPU is drawn in software,
+  where those frames take seconds, and no real one was tried.
 
 The haze, the dust and the light in the shade are for looks, and aren't physically exact.
 
@@ -198,6 +205,7 @@ The haze, the dust and the light in the shade are for looks, and aren't physical
   with light.stet, clues.stet, alignment.stet and quest.stet.
 - site/src/paint/ draws the chapel on the canvas, starting from scene.stet.
 - site/src/ has the state and the views, starting from app.stet.
+- test/ has scripts for what a page test can't do, which drive Chromium through chromium.mjs.
 
 It uses Stet's look, icons, dialog, tooltips, shortcuts and gestures. It leaves out toasts, since a
 discovery should stay until it has been read, and tabs, since the riddle, the dials and the plan are
