@@ -9,7 +9,8 @@ const second_step = "[aria-label='Walk to the spiral on the second step']"
 
 // Any step, turn or tip of her head changes the picture.
 const picture = tab => tab.run(() => document.querySelector("canvas.chapel").toDataURL())
-const dials = tab => Promise.all([day_dial, hour_dial].map(dial => tab.attribute(dial, "aria-valuetext")))
+const dials = tab =>
+  Promise.all([day_dial, hour_dial].map(dial => tab.attribute(dial, "aria-valuetext")))
 
 async function go(tab, by, address) {
   const { entries, currentIndex } = await tab.send("Page.getNavigationHistory")
@@ -23,7 +24,7 @@ async function leave_and_return(tab, meanwhile) {
   await go(tab, -1, "/another")
   await meanwhile()
   await go(tab, 1, "/")
-  assert(await tab.run(() => window.is_same_page), "The page was loaded afresh, which tests nothing.")
+  assert(await tab.run(() => window.is_same_page), "A page that's loaded afresh tests nothing.")
 }
 
 async function leave_holding(tab, code) {
@@ -43,7 +44,8 @@ async function expect_still(tab, after, meanwhile = () => {}) {
 // Presses a dial's rim at a share of a turn from the bottom.
 async function press_rim(tab, dial, share) {
   const angle = 2 * Math.PI * share
-  await tab.click(await tab.point_of(dial, 0.5 - 0.43 * Math.sin(angle), 0.5 + 0.43 * Math.cos(angle)))
+  const across = 0.5 - 0.43 * Math.sin(angle), down = 0.5 + 0.43 * Math.cos(angle)
+  await tab.click(await tab.point_of(dial, across, down))
 }
 
 for (const code of ["KeyW", "ArrowLeft"]) {
@@ -64,17 +66,19 @@ await visit(async tab => {
     for (const pull of [0, 20]) {
       const { x, y } = await tab.point_of(target, 0.1, 0.5)
       await tab.mouse("mousePressed", { x, y })
-      if (pull > 0) await tab.mouse("mouseMoved", { x, y: y - pull }, { button: "left", buttons: 1 })
+      if (pull > 0) await tab.mouse("mouseMoved", { x, y: y - pull })
       await leave_and_return(tab, () => tab.mouse("mouseReleased", { x, y }))
       const before = await dials(tab)
-      await expect_still(tab, `a drag of ${target}`, () => tab.mouse("mouseMoved", { x: x + 30, y: y + 30 }, {}))
+      await expect_still(tab, `a drag of ${target}`, () =>
+        tab.mouse("mouseMoved", { x: x + 30, y: y + 30 }, {}))
       assert.deepEqual(await dials(tab), before)
     }
   }
 
   await tab.run(() => document.querySelector("canvas.chapel").focus())
   for (const code of [
-    "KeyW", "KeyS", "KeyA", "KeyD", "KeyR", "KeyF", "ArrowUp", "ArrowDown", "ArrowLeft", "ArrowRight",
+    "KeyW", "KeyS", "KeyA", "KeyD", "KeyR", "KeyF",
+    "ArrowUp", "ArrowDown", "ArrowLeft", "ArrowRight",
   ]) {
     await leave_holding(tab, code)
     await expect_still(tab, code)

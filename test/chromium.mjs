@@ -61,7 +61,8 @@ class Tab {
   }
 
   attribute(selector, name) {
-    return this.run((selector, name) => document.querySelector(selector).getAttribute(name), selector, name)
+    return this.run((selector, name) =>
+      document.querySelector(selector).getAttribute(name), selector, name)
   }
 
   // Scrolls to an element, and returns the point at these shares of its width and height.

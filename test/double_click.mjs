@@ -24,5 +24,5 @@ await visit(async tab => {
   await click({ clickCount: 1, timestamp })
   await sleep(700)
   await click({ clickCount: 1, timestamp: timestamp + 0.2 })
-  assert.equal(await request(), "Tell me the hour", "A quick press that's heard late should give none.")
+  assert.equal(await request(), "Tell me the hour", "A quick press, heard late, should give none.")
 })

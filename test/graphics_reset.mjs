@@ -29,7 +29,8 @@ async function state_of(tab) {
   const { x: width, y: height } = await tab.point_of("canvas.chapel", 1, 1)
   const clip = { x: 0, y: 0, width, height, scale: 1 }
   const { data } = await tab.send("Page.captureScreenshot", { clip })
-  return data + await tab.run(() => document.querySelector(".dials").textContent + JSON.stringify(localStorage))
+  return data + await tab.run(() =>
+    document.querySelector(".dials").textContent + JSON.stringify(localStorage))
 }
 
 await visit(async (tab, command) => {
@@ -73,7 +74,7 @@ await visit(async tab => {
     for (const lost of [[last], [...all.filter(other => other !== last), last]]) {
       for (const meanwhile of [[], ["Two minutes later", "Two minutes earlier"]]) {
         await tab.run(lose_and_restore, lost, meanwhile)
-        assert(await state_of(tab) === before, `The chapel isn't as it was after losing canvases ${lost}.`)
+        assert(await state_of(tab) === before, `The chapel changed on losing canvases ${lost}.`)
       }
     }
   }
