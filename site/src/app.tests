@@ -1,5 +1,8 @@
 import test_tabs { BrowserTab, css, wait }
-import ./helpers { enter, open_stones, reading, set_dials, verse }
+import ./helpers {
+  enter, her_pose, open_stones, reading, save, set_dials, store_save, stored_save, verse,
+  with_stones_open,
+}
 
 with test_tabs
 
@@ -29,8 +32,7 @@ test "a whole visit ends with the whole letter" {
 }
 
 test "the letter holds only what's been found, and beginning again asks first" {
-  tab = enter()
-  tab.store(:local, "progress", `{"seed":842,"solved":2}`)
+  tab = with_stones_open(2)
   tab.click("Letter")
   expect tab.count(css(".letter li")) == 2 and tab.is_visible("5 parts are still behind stone.")
   tab.click("Begin again")
@@ -39,7 +41,7 @@ test "the letter holds only what's been found, and beginning again asks first" {
   tab.click("Begin again")
   tab.click("Close the stones")
   expect open_stones(tab) == 0 and verse(tab).contains("red bird")
-  expect tab.stored(:local, "progress") != `{"seed":842,"solved":0}`
+  expect stored_save(tab) != save(0)
 }
 
 test "the shortcuts that the guide lists turn the dials" {
@@ -53,7 +55,7 @@ test "the shortcuts that the guide lists turn the dials" {
 test "a right click changes nothing, on anything that a click or a drag would work" {
   set_time_limit(120s)
   tab = enter()
-  before = (tab.screen(), tab.attribute(css(".sight"), "transform"))
+  before = (tab.screen(), her_pose(tab))
   places: List<(Text, F64, F64)> = [
     ("Inside the chapel", 200.0, 650.0),
     ("Day", 86.0, 0.0),
@@ -65,7 +67,7 @@ test "a right click changes nothing, on anything that a click or a drag would wo
     tab.right_click(target)
     tab.hover(css("h1"))
     wait(1s)
-    expect (tab.screen(), tab.attribute(css(".sight"), "transform")) == before
+    expect (tab.screen(), her_pose(tab)) == before
   }
 }
 
@@ -123,7 +125,7 @@ test "every dialog opens at its heading, however low the window is" {
   tab = at_first_discovery(width, height)
   expect shows_in_dialog(tab, ".discovery h2:first-of-type")
   tab.press("escape")
-  tab.store(:local, "progress", `{"seed":842,"solved":7}`)
+  store_save(tab, 7)
   for (button, heading) in [("Letter", ".letter h2"), ("Help", ".help h2")] {
     tab.click(button)
     expect shows_in_dialog(tab, heading)

@@ -1,5 +1,7 @@
 import test_tabs { BrowserTab, css, wait }
-import ./helpers { color_seen, enter, is_red, is_shade, reading, set_dials, settle }
+import ./helpers {
+  color_seen, enter, is_red, is_shade, reading, set_dials, settle, store_save, with_stones_open,
+}
 import ./rules/space { point }
 import ./rules/visitor { on_arrival }
 
@@ -80,22 +82,21 @@ test "from the hare on, the dials mark the days and the hours that the verse all
     (6, (59.0, 150.0), (0.0, 689.0), "1 March to 31 May", "0:00 to 11:29"),
   ]
   for (solved, days, minutes, day_words, hour_words) in cases {
-    tab.store(:local, "progress", `{"seed":842,"solved":` + "{solved}}")
+    store_save(tab, solved)
     expect marked(tab, "Day", 365) == days and marked(tab, "Hour", 1440) == minutes
     expect tab.attribute("Day", "aria-description") == "The verse allows {day_words}."
     expect tab.attribute("Hour", "aria-description") == "The verse allows {hour_words}."
   }
 
   for solved in [0, 1, 7] {
-    tab.store(:local, "progress", `{"seed":842,"solved":` + "{solved}}")
+    store_save(tab, solved)
     expect tab.count(css(".allowed")) == 0 and tab.attribute("Day", "aria-description") is none
   }
 }
 
 // Lady Day is on the dial's left, where inward is to the right.
 test "the mark for a single day shows beside the knob, when that's on it" {
-  tab = enter()
-  tab.store(:local, "progress", `{"seed":842,"solved":2}`)
+  tab = with_stones_open(2)
   set_dials(tab, 83, 12, 7)
   [mark, knob] = [".allowed", ".knob"].map(part => tab.bounding_box(css("[aria-label=Day] {part}")))
     else panic("there are two")

@@ -18,6 +18,38 @@ pub fn enter(is_still: Bool = true) -> BrowserTab {
 
 pub fn settle() { wait(400ms) }
 
+// This is spelled out, and not encoded from the page's type, so that old saves stay tested. Seed
+// 842 is everyone's first chain.
+pub fn save(solved: Int, seed: Int = 842) -> Text {
+  `{"seed":` + "{seed}" + `,"solved":` + "{solved}}"
+}
+
+// The page takes this for another tab's save.
+pub fn store_save(tab: BrowserTab, solved: Int, seed: Int = 842, is_heard: Bool = true) {
+  tab.store(:local, "progress", save(solved, seed: seed), is_heard: is_heard)
+}
+
+pub fn stored_save(tab: BrowserTab) -> Text? { tab.stored(:local, "progress") }
+
+pub fn with_stones_open(solved: Int) -> BrowserTab {
+  tab = enter()
+  store_save(tab, solved)
+  tab
+}
+
+// Clicks a stone on the plan, and waits until she's there.
+pub fn walk_to(tab: BrowserTab, stone: Str) {
+  tab.click("Walk to {stone}")
+  wait(4s)
+}
+
+// That's the first riddle's stone. On 25 March the bird rests on it from 14:44 to 15:00.
+pub fn at_the_second_step() -> BrowserTab {
+  tab = enter()
+  walk_to(tab, "the spiral on the second step")
+  tab
+}
+
 pub fn hold(tab: BrowserTab, key: Str, time: Duration) {
   tab.key_down(key)
   wait(time)
@@ -62,6 +94,11 @@ pub fn her_spot(tab: BrowserTab) -> Spot {
       .filter_map(number => number.to_float())
     else panic("that isn't a place")
   spot(x, -y)
+}
+
+// Where she stands and which way she faces, to compare with another moment's.
+pub fn her_pose(tab: BrowserTab) -> Text {
+  tab.attribute(css(".sight"), "transform") else panic("she isn't on the plan")
 }
 
 // Presses a dial's rim at a share of a turn from the bottom.

@@ -1,17 +1,14 @@
 import random
 import test_tabs { BrowserTab, css, role, wait }
-import ./helpers { caption, enter, hold, open_stones, set_dials, take_nudge }
+import ./helpers {
+  at_the_second_step, caption, enter, hold, open_stones, set_dials, store_save, take_nudge,
+  with_stones_open,
+}
 import ./rules/calendar { clock_text }
 
 with test_tabs
 
 const on_its_mark = "The red bird is on its mark. Go and look at the spiral on the second step."
-
-fn with_stones_open(solved: Int) -> BrowserTab {
-  tab = enter()
-  tab.store(:local, "progress", `{"seed":842,"solved":` + "{solved}}")
-  tab
-}
 
 // The extra wait puts each later look at the dial between two of its moves.
 fn pass_from(tab: BrowserTab, day: Int, hour: Int, minute: Int) {
@@ -114,13 +111,6 @@ test "with all seven stones open, the hours don't linger" {
   expect time_until(tab, 15, 19) == 2160ms
 }
 
-fn at_the_second_step() -> BrowserTab {
-  tab = enter()
-  tab.click("Walk to the spiral on the second step")
-  wait(3s)
-  tab
-}
-
 fn is_stopped_at(tab: BrowserTab, clock: Str) -> Bool {
   clock_text(minute_shown(tab)) == clock and not is_running(tab)
 }
@@ -175,10 +165,10 @@ test "a discovery that another tab brings back stops the hours" {
   tab = at_the_second_step()
   set_dials(tab, 83, 14, 55)
   wait(4s)
-  tab.store(:local, "progress", `{"seed":842,"solved":0}`)
+  store_save(tab, 0)
   pass_from(tab, 83, 9, 0)
   expect is_running(tab)
-  tab.store(:local, "progress", `{"seed":842,"solved":1}`)
+  store_save(tab, 1)
   wait(1s)
   expect tab.is_visible("Behind the spiral on the second step") and is_stopped_at(tab, "9:00")
 }
@@ -198,7 +188,7 @@ test "whatever she does, asking for the hours works just when no stone is holdin
     if tab.is_visible("Walk on") {
       tab.click("Walk on")
       expect not is_running(tab)
-      tab.store(:local, "progress", `{"seed":842,"solved":0}`)
+      store_save(tab, 0)
     }
 
     deed = Deed.all[luck.below(Deed.all.size)]

@@ -1,5 +1,7 @@
 import test_tabs { BrowserTab, TestColor, css, wait }
-import ./helpers { color_seen, enter, is_red, is_shade, lens_of, set_dials, settle, stand }
+import ./helpers {
+  color_seen, enter, is_red, is_shade, lens_of, set_dials, settle, stand, store_save, walk_to,
+}
 import ./paint/colors
 import ./rules/calendar { Time }
 import ./rules/glass { Tint }
@@ -14,11 +16,10 @@ import ./rules/windows
 with test_tabs
 
 // Sends her to a stone, and returns where that leaves her.
-fn walk_to(tab: BrowserTab, stone: Stone) -> Visitor {
+fn stand_before(tab: BrowserTab, stone: Stone) -> Visitor {
   var walker = on_arrival, walk = route.to_stone(on_arrival.at, stone)
   while walk.advance(edit walker, 0.2) {}
-  tab.click("Walk to {stone.title()}")
-  wait(4s)
+  walk_to(tab, stone.title())
   walker
 }
 
@@ -33,7 +34,7 @@ test "the red bird is painted where the sun puts it" {
 test "light that reaches the doorway isn't painted on the view through it" {
   set_time_limit(120s)
   tab = enter()
-  walker = walk_to(tab, :west_wall)
+  walker = stand_before(tab, :west_wall)
 
   // On 20 April at 6:37 the sun is due east, and the crown is thrown straight at the door.
   set_dials(tab, 109, 6, 37)
@@ -53,7 +54,7 @@ test "dust drifts, unless she has asked for less motion" {
 test "the fish is painted on 23 April, but under the same sun on 20 August there's only shadow" {
   set_time_limit(120s)
   tab = enter()
-  walker = walk_to(tab, :floor_southwest)
+  walker = stand_before(tab, :floor_southwest)
   heart = point(5.6, -1.69, 0.0)
   set_dials(tab, 112, 11, 42)
   settle()
@@ -67,10 +68,10 @@ test "an opened stone shows gold, even at night" {
   tab = enter()
   inside = Stone.floor_east.center + point(0.0, 0.08, 0.0)
   set_dials(tab, 96, 0, 0)
-  tab.store(:local, "progress", `{"seed":842,"solved":5}`)
+  store_save(tab, 5)
   settle()
   expect is_shade(color_seen(tab, on_arrival, inside))
-  tab.store(:local, "progress", `{"seed":842,"solved":6}`)
+  store_save(tab, 6)
   settle()
   gold = color_seen(tab, on_arrival, inside)
   expect gold.r > 170 and gold.b < 80
@@ -169,7 +170,7 @@ test "the picture has sunlight just where rays find it, and none through stone" 
 test "the thread of light round a watched stone doesn't show through a pillar" {
   set_time_limit(120s)
   tab = enter()
-  tab.store(:local, "progress", `{"seed":5,"solved":1}`)  // This asks for the fish on the wave.
+  store_save(tab, 1, seed: 5)  // This asks for the fish on the wave.
   walker = stand(tab, spot(2.5, -2.0), Stone.floor_southwest.center)
   (hidden, showing) = (point(5.3, -2.08, 0.0), point(6.08, -1.5, 0.0))
   expect not chapel.is_in_sight(walker.eye(), hidden)

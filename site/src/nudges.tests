@@ -1,7 +1,8 @@
 import random
 import test_tabs { BrowserTab, css, wait }
 import ./helpers {
-  caption, color_seen, enter, is_shade, open_stones, set_dials, settle, stand, take_nudge, verse,
+  caption, color_seen, enter, is_shade, open_stones, set_dials, settle, stand, store_save,
+  take_nudge, verse, with_stones_open,
 }
 import ./rules/chapel
 import ./rules/light
@@ -26,7 +27,7 @@ test "nudges give the path, the day and the hour, and end with their riddle" {
   expect tab.texts(css(".advice")) == ["The builder’s day is 25 March, at 14:55."]
   expect tab.is_disabled("That’s all there is to tell")
 
-  tab.store(:local, "progress", `{"seed":842,"solved":1}`)
+  store_save(tab, 1)
   settle()
   expect tab.is_visible("Chalk its path for me")
   expect is_shade(color_seen(tab, on_arrival, later.at))
@@ -47,7 +48,7 @@ test "a new chain starts without nudges, even if its first riddle is the same" {
   tab = enter()
   tab.click("Chalk its path for me")
   before = verse(tab)
-  tab.store(:local, "progress", `{"seed":206,"solved":0}`)
+  store_save(tab, 0, seed: 206)
   expect verse(tab) == before and tab.is_visible("Chalk its path for me")
 }
 
@@ -69,8 +70,7 @@ test "the bird's stone is circled by her first nudge" {
 
 test "in an old save at the key, only the fourth nudge names and circles the stone" {
   set_time_limit(120s)
-  tab = enter()
-  tab.store(:local, "progress", `{"seed":842,"solved":3}`)
+  tab = with_stones_open(3)
   tab.reload()
   expect open_stones(tab) == 3
     and verse(tab).starts_with("In January, an hour past Terce, the golden key")
@@ -128,7 +128,7 @@ test "in an old save at the key, only the fourth nudge names and circles the sto
 test "from the hare on, the first advice is to follow the light, and the guide says how" {
   tab = enter()
   expect tab.has_text(css(".advice"), "Click the stone")
-  tab.store(:local, "progress", `{"seed":842,"solved":2}`)
+  store_save(tab, 2)
   expect tab.texts(css(".advice")) == [
     "Follow the light: turn the dials within their pink marks until the green hare rests on a marked stone.",
   ]
@@ -142,7 +142,7 @@ test "no verse or advice pushes the dials down" {
   tab.resize(900, 820)
   top = tab.bounding_box(css(".dials")).y
   for solved in 0..7 {
-    tab.store(:local, "progress", `{"seed":999999999,"solved":` + "{solved}}")
+    store_save(tab, solved, seed: 999_999_999)
     expect tab.bounding_box(css(".dials")).y == top
     for _ in 0..(if solved < 2 { 3 } else { 4 }) {
       take_nudge(tab, css(".inscription .link"))
@@ -153,17 +153,11 @@ test "no verse or advice pushes the dials down" {
   }
 }
 
-fn at_the_key() -> BrowserTab {
-  tab = enter()
-  tab.store(:local, "progress", `{"seed":842,"solved":3}`)
-  tab
-}
-
 fn advice(tab: BrowserTab) -> Text { tab.texts(css(".advice")).join("") }
 
 test "a double click on the hour doesn't also name the stone" {
   set_time_limit(120s)
-  tab = at_the_key()
+  tab = with_stones_open(3)
   for request in ["Chalk its path for me", "Tell me the day"] {
     tab.click(request)
     wait(1s)
@@ -179,7 +173,7 @@ test "a double click on the hour doesn't also name the stone" {
 
 test "two quick presses of Enter give one nudge, and the focus stays for the next" {
   set_time_limit(120s)
-  tab = at_the_key()
+  tab = with_stones_open(3)
   tab.press_in("Chalk its path for me", "enter")
   wait(200ms)
   tab.press("enter")
@@ -239,7 +233,7 @@ test "any kind of press gives one nudge, or none within half a second of the las
   }
 
   luck.shuffle(edit presses)
-  tab = at_the_key()
+  tab = with_stones_open(3)
   var since_nudge = 1m, count = 0, solved = 3
   for (press, gap) in presses {
     wait(gap)
@@ -260,7 +254,7 @@ test "any kind of press gives one nudge, or none within half a second of the las
     // Another riddle takes over while there's still room for a nudge too many.
     if count == 3 {
       (solved, count) = (7 - solved, 0)
-      tab.store(:local, "progress", `{"seed":842,"solved":` + "{solved}}")
+      store_save(tab, solved)
     }
   }
 }

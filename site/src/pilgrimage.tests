@@ -1,15 +1,11 @@
 import test_tabs { BrowserTab, css, role, wait }
-import ./helpers { caption, enter, open_stones, reading, set_dials, verse }
+import ./helpers {
+  at_the_second_step, caption, enter, her_pose, open_stones, reading, save, set_dials, store_save,
+  stored_save, verse, walk_to, with_stones_open,
+}
 import ./rules/inscriptions
 
 with test_tabs
-
-fn at_the_second_step() -> BrowserTab {
-  tab = enter()
-  tab.click("Walk to the spiral on the second step")
-  wait(3s)
-  tab
-}
 
 test "seeing the bird on its step opens that stone, and gives the next riddle" {
   set_time_limit(120s)
@@ -119,7 +115,7 @@ test "the caption says what has become of the figure" {
   expect caption(tab) == "The sun isn’t on the red bird’s window."
   set_dials(tab, 174, 1, 0)
   expect caption(tab) == "The sun is down, and the red bird sleeps."
-  tab.store(:local, "progress", `{"seed":842,"solved":1}`)
+  store_save(tab, 1)
   set_dials(tab, 174, 12, 0)
   expect caption(tab) == "Ivy covers the blue fish."
 }
@@ -135,10 +131,10 @@ test "two tabs that witness the same alignment open one stone between them" {
 test "a tab that has slept through a fresh start doesn't announce a stone that stays shut" {
   set_time_limit(120s)
   tab = at_the_second_step()
-  tab.store(:local, "progress", `{"seed":0,"solved":0}`, is_heard: false)
+  store_save(tab, 0, seed: 0, is_heard: false)
   set_dials(tab, 83, 14, 55)
   wait(4s)
-  expect tab.stored(:local, "progress") == `{"seed":0,"solved":0}` and open_stones(tab) == 0
+  expect stored_save(tab) == save(0, seed: 0) and open_stones(tab) == 0
   expect not tab.is_visible("Behind the spiral on the second step")
 }
 
@@ -155,9 +151,9 @@ test "whenever another tab saves, it stands, and a discovery is of an open stone
   tab = at_the_second_step()
   set_dials(tab, 83, 14, 55)
   wait(after)
-  tab.store(:local, "progress", json.encode(Progress { seed, solved }), is_heard: is_heard)
+  store_save(tab, solved, seed: seed, is_heard: is_heard)
   wait(5s)
-  expect tab.stored(:local, "progress") == json.encode(Progress { seed, solved: ends_with })
+  expect stored_save(tab) == save(ends_with, seed: seed)
   expect open_stones(tab) == ends_with
   second = Quest(seed, 1).current() else panic("a chain has seven riddles")
   beneath: List<Text> = if is_announced { inscriptions.verse(second) } else { [] }
@@ -176,12 +172,11 @@ test "with the browser's storage full, the visit still goes on from stone to sto
   set_dials(tab, 32, 12, 0)
   wait(8s)
   expect tab.is_visible("Behind the spiral on the tomb") and open_stones(tab) == 2
-  expect tab.stored(:local, "progress") is none
+  expect stored_save(tab) is none
 }
 
 test "a save that makes no sense starts from the first riddle" {
-  tab = enter()
-  tab.store(:local, "progress", `{"seed":842,"solved":8}`)
+  tab = with_stones_open(8)
   tab.reload()
   expect open_stones(tab) == 0 and verse(tab).contains("red bird")
 }
@@ -196,23 +191,16 @@ test "a drag that a discovery interrupts is over afterward" {
   wait(4s)
   tab.pointer_up()
   tab.click("Walk on")
-  sight = tab.attribute(css(".sight"), "transform")
+  pose = her_pose(tab)
   tab.point_at(target, 80.0, 10.0)
   expect reading(tab, "Hour") == "14:55, about Nones"
-  expect tab.attribute(css(".sight"), "transform") == sight
-}
-
-fn at_riddle(solved: Int, stone: Str) -> BrowserTab {
-  tab = enter()
-  tab.store(:local, "progress", json.encode(Progress { seed: 842, solved }))
-  tab.click("Walk to {stone}")
-  wait(4s)
-  tab
+  expect her_pose(tab) == pose
 }
 
 test "the hare on her stone a day early opens nothing, and on Lady Day she opens it" {
   set_time_limit(120s)
-  tab = at_riddle(2, "the arrow on the floor")
+  tab = with_stones_open(2)
+  walk_to(tab, "the arrow on the floor")
   set_dials(tab, 82, 12, 7)
   wait(10s)
   expect caption(tab) == "The green hare is on the arrow on the floor, but the day is wrong."
@@ -226,7 +214,8 @@ test "the hare on her stone a day early opens nothing, and on Lady Day she opens
 // Stopping there, or starting the thread of light, would tell her which stone is the hare's.
 test "on the wrong day, passing hours don't stop at the riddle's stone" {
   set_time_limit(120s)
-  tab = at_riddle(2, "the arrow on the floor")
+  tab = with_stones_open(2)
+  walk_to(tab, "the arrow on the floor")
   set_dials(tab, 82, 12, 0)
   tab.click("Let the hours pass")
   wait(10s)
@@ -235,7 +224,8 @@ test "on the wrong day, passing hours don't stop at the riddle's stone" {
 
 test "the star opens only her stone on the floor, and what's behind it doesn't name the moon's" {
   set_time_limit(120s)
-  tab = at_riddle(5, "the wave on the first step")
+  tab = with_stones_open(5)
+  walk_to(tab, "the wave on the first step")
   set_dials(tab, 232, 16, 48)
   wait(3s)
   expect caption(tab)

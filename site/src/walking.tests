@@ -1,5 +1,5 @@
 import test_tabs { BrowserTab, css, wait }
-import ./helpers { enter, her_spot, hold, pixel_of, reading, settle, stand }
+import ./helpers { enter, her_pose, her_spot, hold, pixel_of, reading, settle, stand }
 import ./rules/space { point }
 
 with test_tabs
@@ -29,9 +29,9 @@ test "a held key goes on moving her, whichever other key is pressed and let go" 
     for key in moving_keys.filter(other => other != tapped) {
       tab.key_down(key)
       tab.press(tapped)
-      before = tab.attribute(css(".sight"), "transform")
+      before = her_pose(tab)
       wait(400ms)
-      expect tab.attribute(css(".sight"), "transform") != before
+      expect her_pose(tab) != before
       tab.key_up(key)
     }
   }
@@ -45,10 +45,10 @@ test "whatever might hide a key's release stops her, until a key goes down again
   interruption = each(Interruption.all)
   tab = enter()
   for key in ["w", "s", "a", "d", "up", "down", "left", "right"] {
-    before = tab.attribute(css(".sight"), "transform")
+    before = her_pose(tab)
     tab.key_down(key)
     settle()
-    stopped = tab.attribute(css(".sight"), "transform")
+    stopped = her_pose(tab)
     expect stopped != before
     match interruption {
       :another_tab => {
@@ -68,7 +68,7 @@ test "whatever might hide a key's release stops her, until a key goes down again
     }
 
     settle()
-    expect tab.attribute(css(".sight"), "transform") == stopped
+    expect her_pose(tab) == stopped
     tab.key_up(key)
   }
 }
@@ -121,13 +121,13 @@ test "a right click on the floor leaves her where she is" {
 
 test "a drag turns her head, and isn't taken for a click" {
   tab = enter()
-  before = tab.attribute(css(".sight"), "transform")
+  before = her_pose(tab)
   tab.point_at("Inside the chapel", 200.0, 600.0)
   tab.pointer_down()
   tab.point_at("Inside the chapel", 400.0, 600.0)
   tab.pointer_up()
   wait(1s)
-  expect tab.attribute(css(".sight"), "transform") != before
+  expect her_pose(tab) != before
   expect her_spot(tab) == on_arrival.at
 }
 
