@@ -10,18 +10,18 @@ test "a whole visit ends with the whole letter" {
   set_time_limit(5m)
   tab = enter()
   tab.resize(700, 690)
-  answers: List<(Text, Int, Int, Int)> = [
-    ("the spiral on the second step", 83, 14, 55),
-    ("the spiral on the tomb", 32, 12, 0),
-    ("the arrow on the floor", 83, 12, 7),
-    ("the arrow on a pillar", 12, 10, 22),
-    ("the ring on the north wall", 271, 9, 18),
-    ("the ring on the floor", 212, 16, 47),
-    ("the hourglass on the west wall", 138, 5, 37),
+  answers: List<(Text, Text, Text)> = [
+    ("the spiral on the second step", "25 March", "14:55"),
+    ("the spiral on the tomb", "2 February", "12:00"),
+    ("the arrow on the floor", "25 March", "12:07"),
+    ("the arrow on a pillar", "13 January", "10:22"),
+    ("the ring on the north wall", "29 September", "9:18"),
+    ("the ring on the floor", "1 August", "16:47"),
+    ("the hourglass on the west wall", "19 May", "5:37"),
   ]
-  for i, (stone, day, hour, minute) in answers {
+  for i, (stone, date, clock) in answers {
     tab.click("Walk to {stone}")
-    set_dials(tab, day, hour, minute)
+    set_dials(tab, date, clock)
     wait(8s)
     expect tab.is_visible("Behind {stone}") and open_stones(tab) == i + 1
     tab.click(if i < 6 { "Walk on" } else { "Read the whole letter" })
@@ -102,7 +102,7 @@ test "in a window of any shape, the chapel has a quarter of the room, and nothin
 fn at_first_discovery(width: Int, height: Int) -> BrowserTab {
   tab = enter()
   tab.click("Walk to the spiral on the second step")
-  set_dials(tab, 83, 14, 55)
+  set_dials(tab, "25 March", "14:55")
   tab.resize(width, height)
   wait(6s)
   tab

@@ -2,6 +2,7 @@ import test_tabs { BrowserTab, css, wait }
 import ./helpers {
   color_seen, enter, is_red, is_shade, reading, set_dials, settle, store_save, with_stones_open,
 }
+import ./rules/dates { day_of, minute_of }
 import ./rules/space { point }
 import ./rules/visitor { on_arrival }
 
@@ -74,18 +75,20 @@ fn marked(tab: BrowserTab, dial: Str, count: Int) -> (F64, F64) {
 test "from the hare on, the dials mark the days and the hours that the verse allows" {
   set_time_limit(120s)
   tab = enter()
-  cases: List<(Int, (F64, F64), (F64, F64), Text, Text)> = [
-    (2, (83.0, 83.0), (690.0, 750.0), "only 25 March", "11:30 to 12:30"),
-    (3, (0.0, 30.0), (570.0, 629.0), "1 January to 31 January", "9:30 to 10:29"),
-    (4, (243.0, 272.0), (510.0, 569.0), "1 September to 30 September", "8:30 to 9:29"),
-    (5, (151.0, 242.0), (990.0, 1049.0), "1 June to 31 August", "16:30 to 17:29"),
-    (6, (59.0, 150.0), (0.0, 689.0), "1 March to 31 May", "0:00 to 11:29"),
+  cases: List<(Int, Text, Text, Text, Text)> = [
+    (2, "25 March", "25 March", "11:30", "12:30"),
+    (3, "1 January", "31 January", "9:30", "10:29"),
+    (4, "1 September", "30 September", "8:30", "9:29"),
+    (5, "1 June", "31 August", "16:30", "17:29"),
+    (6, "1 March", "31 May", "0:00", "11:29"),
   ]
-  for (solved, days, minutes, day_words, hour_words) in cases {
+  for (solved, first_day, last_day, from, until) in cases {
     store_save(tab, solved)
-    expect marked(tab, "Day", 365) == days and marked(tab, "Hour", 1440) == minutes
-    expect tab.attribute("Day", "aria-description") == "The verse allows {day_words}."
-    expect tab.attribute("Hour", "aria-description") == "The verse allows {hour_words}."
+    expect marked(tab, "Day", 365) == (F64(day_of(first_day)), F64(day_of(last_day)))
+    expect marked(tab, "Hour", 1440) == (F64(minute_of(from)), F64(minute_of(until)))
+    days = if solved == 2 { "only 25 March" } else { "{first_day} to {last_day}" }
+    expect tab.attribute("Day", "aria-description") == "The verse allows {days}."
+    expect tab.attribute("Hour", "aria-description") == "The verse allows {from} to {until}."
   }
 
   for solved in [0, 1, 7] {
@@ -97,7 +100,7 @@ test "from the hare on, the dials mark the days and the hours that the verse all
 // Lady Day is on the dial's left, where inward is to the right.
 test "the mark for a single day shows beside the knob, when that's on it" {
   tab = with_stones_open(2)
-  set_dials(tab, 83, 12, 7)
+  set_dials(tab, "25 March", "12:07")
   [mark, knob] = [".allowed", ".knob"].map(part => tab.bounding_box(css("[aria-label=Day] {part}")))
     else panic("there are two")
   expect mark.x + mark.width > knob.x + knob.width + 10.0

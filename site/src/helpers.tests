@@ -2,6 +2,7 @@ import math { tau }
 import test_tabs { BrowserTab, TestColor, css, open_blank_tab, wait }
 import ./paint/camera { Camera }
 import ./rules/chapel
+import ./rules/dates { day_of, minute_of }
 import ./rules/space { Point, Spot, point, spot }
 import ./rules/visitor { Visitor, on_arrival }
 
@@ -108,9 +109,9 @@ fn press_rim(tab: BrowserTab, dial: Str, share: F64) {
   tab.pointer_up()
 }
 
-pub fn set_dials(tab: BrowserTab, day: Int, hour: Int, minute: Int) {
-  press_rim(tab, "Day", F64(day) / 365.0)
-  press_rim(tab, "Hour", F64(hour * 60 + minute) / 1440.0)
+pub fn set_dials(tab: BrowserTab, date: Str, clock: Str) {
+  press_rim(tab, "Day", F64(day_of(date)) / 365.0)
+  press_rim(tab, "Hour", F64(minute_of(clock)) / 1440.0)
 }
 
 // Waits afterward, until the next nudge can be asked for.

@@ -5,14 +5,15 @@ import ./helpers {
   with_stones_open,
 }
 import ./rules/calendar { clock_text }
+import ./rules/dates { minute_of }
 
 with test_tabs
 
 const on_its_mark = "The red bird is on its mark. Go and look at the spiral on the second step."
 
 // The extra wait puts each later look at the dial between two of its moves.
-fn pass_from(tab: BrowserTab, day: Int, hour: Int, minute: Int) {
-  set_dials(tab, day, hour, minute)
+fn pass_from(tab: BrowserTab, date: Str, clock: Str) {
+  set_dials(tab, date, clock)
   tab.click("Let the hours pass")
   wait(20ms)
 }
@@ -27,9 +28,9 @@ fn pass_button() -> Text { role(:button, "Let the hours pass") }
 fn is_running(tab: BrowserTab) -> Bool { tab.attribute(pass_button(), "aria-pressed") == "true" }
 
 // How long the dial takes to reach a time. It has to show every minute on the way, in order.
-fn time_until(tab: BrowserTab, hour: Int, minute: Int) -> Duration {
+fn time_until(tab: BrowserTab, clock: Str) -> Duration {
   var shown = minute_shown(tab), taken = 0ms
-  while shown != hour * 60 + minute {
+  while shown != minute_of(clock) {
     wait(40ms)
     taken += 40ms
     next = minute_shown(tab)
@@ -43,34 +44,34 @@ fn time_until(tab: BrowserTab, hour: Int, minute: Int) -> Duration {
 test "on Lady Day the hours linger for the bird, and don't stop or open anything" {
   set_time_limit(5m)
   tab = enter()
-  pass_from(tab, 83, 13, 30)
-  expect time_until(tab, 14, 20) == 2s
-  expect time_until(tab, 14, 25) == 200ms
-  expect time_until(tab, 14, 44) == 3800ms
+  pass_from(tab, "25 March", "13:30")
+  expect time_until(tab, "14:20") == 2s
+  expect time_until(tab, "14:25") == 200ms
+  expect time_until(tab, "14:44") == 3800ms
   for _ in 0..17 {
     expect caption(tab) == on_its_mark
     wait(200ms)
   }
 
-  expect time_until(tab, 15, 19) == 3600ms  // That's 10.8 s since 14:25.
-  expect time_until(tab, 15, 20) == 200ms
-  expect time_until(tab, 15, 45) == 1s
+  expect time_until(tab, "15:19") == 3600ms  // That's 10.8 s since 14:25.
+  expect time_until(tab, "15:20") == 200ms
+  expect time_until(tab, "15:45") == 1s
   expect is_running(tab) and open_stones(tab) == 0
 }
 
 test "on 17 March the bird's near miss lingers too" {
   set_time_limit(5m)
   tab = enter()
-  pass_from(tab, 75, 14, 31)
-  expect time_until(tab, 15, 3) == 6400ms
+  pass_from(tab, "17 March", "14:31")
+  expect time_until(tab, "15:03") == 6400ms
 }
 
 test "on Candlemas the hours linger for the fish only while it's sought" {
   set_time_limit(5m)
   (solved, takes) = each((0, 2s), (1, 10s))
   tab = with_stones_open(solved)
-  pass_from(tab, 32, 11, 35)
-  expect time_until(tab, 12, 25) == takes
+  pass_from(tab, "2 February", "11:35")
+  expect time_until(tab, "12:25") == takes
 }
 
 // From 10:50 it's near the ring on the north wall, which isn't its stone.
@@ -83,32 +84,32 @@ test "on 13 January the key lingers at any marked stone, and once she's told, on
   }
 
   if is_told { tab.click("Tell me the stone") }
-  pass_from(tab, 12, 8, 30)
-  expect time_until(tab, 10, 0) == 3600ms
-  expect time_until(tab, 10, 11) == 440ms
-  expect time_until(tab, 10, 44) == 6600ms
-  expect time_until(tab, 10, 50) == 400ms
-  expect time_until(tab, 11, 0) == past_the_ring
+  pass_from(tab, "13 January", "8:30")
+  expect time_until(tab, "10:00") == 3600ms
+  expect time_until(tab, "10:11") == 440ms
+  expect time_until(tab, "10:44") == 6600ms
+  expect time_until(tab, "10:50") == 400ms
+  expect time_until(tab, "11:00") == past_the_ring
 }
 
 test "a hand on the dial stops lingering hours, and they linger on when they're started again" {
   set_time_limit(120s)
   tab = enter()
-  pass_from(tab, 83, 14, 35)
-  expect time_until(tab, 14, 40) == 1s
+  pass_from(tab, "25 March", "14:35")
+  expect time_until(tab, "14:40") == 1s
   tab.click("Two minutes later")
   wait(1s)
   expect clock_text(minute_shown(tab)) == "14:42" and not is_running(tab)
   tab.click("Let the hours pass")
   wait(20ms)
-  expect time_until(tab, 14, 47) == 1s
+  expect time_until(tab, "14:47") == 1s
 }
 
 test "with all seven stones open, the hours don't linger" {
   set_time_limit(120s)
   tab = with_stones_open(7)
-  pass_from(tab, 83, 14, 25)
-  expect time_until(tab, 15, 19) == 2160ms
+  pass_from(tab, "25 March", "14:25")
+  expect time_until(tab, "15:19") == 2160ms
 }
 
 fn is_stopped_at(tab: BrowserTab, clock: Str) -> Bool {
@@ -117,21 +118,21 @@ fn is_stopped_at(tab: BrowserTab, clock: Str) -> Bool {
 
 test "asking for the hours while she's watching does nothing, and the stone opens as usual" {
   set_time_limit(120s)
-  (minute, is_by_key) = (each(44, 58), each(true, false))
+  (clock, is_by_key) = (each("14:44", "14:58"), each(true, false))
   tab = at_the_second_step()
-  set_dials(tab, 83, 14, minute)
+  set_dials(tab, "25 March", clock)
   if is_by_key { tab.press("p") } else { tab.click("Let the hours pass") }
-  expect is_stopped_at(tab, "14:{minute}")
+  expect is_stopped_at(tab, clock)
   wait(1400ms)
-  expect open_stones(tab) == 0 and is_stopped_at(tab, "14:{minute}")
+  expect open_stones(tab) == 0 and is_stopped_at(tab, clock)
   wait(150ms)
-  expect open_stones(tab) == 1 and is_stopped_at(tab, "14:{minute}")
+  expect open_stones(tab) == 1 and is_stopped_at(tab, clock)
 }
 
 test "a P that was meant to stop the hours doesn't start them, then or after the discovery" {
   set_time_limit(120s)
   tab = at_the_second_step()
-  pass_from(tab, 83, 14, 40)
+  pass_from(tab, "25 March", "14:40")
   wait(900ms)
   expect is_stopped_at(tab, "14:44")
   tab.press("p")
@@ -145,28 +146,28 @@ test "a P that was meant to stop the hours doesn't start them, then or after the
   expect is_stopped_at(tab, "14:44")
   tab.press("p")
   wait(20ms)
-  expect time_until(tab, 14, 49) == 200ms
+  expect time_until(tab, "14:49") == 200ms
 }
 
 test "once she has looked away, she can start the hours as usual" {
   set_time_limit(120s)
   tab = at_the_second_step()
-  set_dials(tab, 83, 14, 44)
+  set_dials(tab, "25 March", "14:44")
   tab.focus("Inside the chapel")  // On the dial, the arrow would turn the hour.
   hold(tab, "left", 1s)
   tab.press("p")
   wait(20ms)
-  expect time_until(tab, 14, 54) == 2s
+  expect time_until(tab, "14:54") == 2s
   expect is_running(tab) and open_stones(tab) == 0
 }
 
 test "a discovery that another tab brings back stops the hours" {
   set_time_limit(120s)
   tab = at_the_second_step()
-  set_dials(tab, 83, 14, 55)
+  set_dials(tab, "25 March", "14:55")
   wait(4s)
   store_save(tab, 0)
-  pass_from(tab, 83, 9, 0)
+  pass_from(tab, "25 March", "9:00")
   expect is_running(tab)
   store_save(tab, 1)
   wait(1s)
@@ -183,7 +184,7 @@ test "whatever she does, asking for the hours works just when no stone is holdin
   set_time_limit(5m)
   var luck = random.new(each(1, 2)), refused = 0, granted = 0
   tab = at_the_second_step()
-  set_dials(tab, 83, 14, 42)
+  set_dials(tab, "25 March", "14:42")
   for _ in 0..40 {
     if tab.is_visible("Walk on") {
       tab.click("Walk on")
@@ -196,7 +197,7 @@ test "whatever she does, asking for the hours works just when no stone is holdin
     match deed {
       :press_p => tab.press("p")
       :click_pass => tab.click(pass_button())
-      :set_hour => set_dials(tab, 83, 14, 42 + luck.below(18))
+      :set_hour => set_dials(tab, "25 March", "14:{42 + luck.below(18)}")
       :look_away => {
         tab.focus("Inside the chapel")
         hold(tab, "left", 800ms)
@@ -228,7 +229,7 @@ test "whatever she does, asking for the hours works just when no stone is holdin
 test "a held P starts or stops the hours once, and a held L keeps turning the dial" {
   set_time_limit(120s)
   tab = enter()
-  set_dials(tab, 83, 9, 0)
+  set_dials(tab, "25 March", "9:00")
   for is_started in [true, false] {
     tab.key_down("p")
     for _ in 0..5 {
@@ -243,7 +244,7 @@ test "a held P starts or stops the hours once, and a held L keeps turning the di
     expect is_running(tab) == is_started and (minute_shown(tab) > minute) == is_started
   }
 
-  set_dials(tab, 83, 9, 0)
+  set_dials(tab, "25 March", "9:00")
   tab.key_down("l")
   for _ in 0..5 { tab.key_repeat("l") }
   tab.key_up("l")

@@ -4,6 +4,7 @@ import ./helpers {
 }
 import ./paint/colors
 import ./rules/calendar { Time }
+import ./rules/dates { time_of }
 import ./rules/glass { Tint }
 import ./rules/ivy
 import ./rules/light
@@ -37,7 +38,7 @@ test "light that reaches the doorway isn't painted on the view through it" {
   walker = stand_before(tab, :west_wall)
 
   // On 20 April at 6:37 the sun is due east, and the crown is thrown straight at the door.
-  set_dials(tab, 109, 6, 37)
+  set_dials(tab, "20 April", "6:37")
   settle()
   grass = color_seen(tab, walker, point(0.0, 0.55, 0.6))
   expect grass.g > grass.r > grass.b and grass.g < 175
@@ -56,10 +57,10 @@ test "the fish is painted on 23 April, but under the same sun on 20 August there
   tab = enter()
   walker = stand_before(tab, :floor_southwest)
   heart = point(5.6, -1.69, 0.0)
-  set_dials(tab, 112, 11, 42)
+  set_dials(tab, "23 April", "11:42")
   settle()
   expect color_seen(tab, walker, heart).b > 220
-  set_dials(tab, 231, 11, 42)
+  set_dials(tab, "20 August", "11:42")
   settle()
   expect is_shade(color_seen(tab, walker, heart))
 }
@@ -67,7 +68,7 @@ test "the fish is painted on 23 April, but under the same sun on 20 August there
 test "an opened stone shows gold, even at night" {
   tab = enter()
   inside = Stone.floor_east.center + point(0.0, 0.08, 0.0)
-  set_dials(tab, 96, 0, 0)
+  set_dials(tab, "7 April", "0:00")
   store_save(tab, 5)
   settle()
   expect is_shade(color_seen(tab, on_arrival, inside))
@@ -133,18 +134,22 @@ fn looks_like(color: TestColor, tint: Tint) -> Bool {
 
 test "the picture has sunlight just where rays find it, and none through stone" {
   set_time_limit(5m)
-  (at, target, day, hour, minute) = each(
-    (spot(2.5, -2.0), point(5.6, -1.6, 0.0), 112, 11, 42),    // A pillar hides the fish's light.
-    (spot(2.5, -2.0), point(5.6, -1.6, 0.0), 130, 11, 42),    // Young leaves dapple it.
-    (spot(10.5, 0.5), point(7.0, 4.0, 1.0), 354, 12, 20),     // A pillar hides a patch on the wall.
-    (spot(12.0, -1.0), point(11.0, -3.0, 0.5), 138, 13, 10),  // Rubble hides one on the floor.
+  (at, target, date, clock) = each(
+    // A pillar hides the fish's light.
+    (spot(2.5, -2.0), point(5.6, -1.6, 0.0), "23 April", "11:42"),
+    // Young leaves dapple it.
+    (spot(2.5, -2.0), point(5.6, -1.6, 0.0), "11 May", "11:42"),
+    // A pillar hides a patch on the wall.
+    (spot(10.5, 0.5), point(7.0, 4.0, 1.0), "21 December", "12:20"),
+    // Rubble hides one on the floor.
+    (spot(12.0, -1.0), point(11.0, -3.0, 0.5), "19 May", "13:10"),
   )
 
   tab = enter()
   lens = lens_of(tab, stand(tab, at, target))
-  set_dials(tab, day, hour, minute)
+  set_dials(tab, date, clock)
   settle()
-  time = Time { day, minute: hour * 60 + minute }
+  time = time_of(date, clock)
   var wrong = List<Spot>(), lit = 0, hiding = 0
   for i in 0..30 * 50 {
     pixel = spot(F64(i % 30), F64(i / 30)) * 15.0 + 15.5
@@ -174,7 +179,7 @@ test "the thread of light round a watched stone doesn't show through a pillar" {
   walker = stand(tab, spot(2.5, -2.0), Stone.floor_southwest.center)
   (hidden, showing) = (point(5.3, -2.08, 0.0), point(6.08, -1.5, 0.0))
   expect not chapel.is_in_sight(walker.eye(), hidden)
-  set_dials(tab, 112, 11, 42)
+  set_dials(tab, "23 April", "11:42")
   wait(1200ms)
   expect color_seen(tab, walker, showing).g > 170
   expect is_shade(color_seen(tab, walker, hidden))

@@ -5,8 +5,8 @@ import ./helpers {
   take_nudge, verse, with_stones_open,
 }
 import ./rules/chapel
+import ./rules/dates { time_of }
 import ./rules/light
-import ./rules/calendar { Time }
 import ./rules/space { point, spot }
 import ./rules/stones { Stone }
 import ./rules/visitor { on_arrival }
@@ -15,7 +15,7 @@ with test_tabs
 
 test "nudges give the path, the day and the hour, and end with their riddle" {
   tab = enter()
-  :lands(later) = light.fate(:bird, Time { day: 96, minute: 13 * 60 + 15 }) else panic("it's lit")
+  :lands(later) = light.fate(:bird, time_of("7 April", "13:15")) else panic("it's lit")
   expect is_shade(color_seen(tab, on_arrival, later.at))
   take_nudge(tab, "Chalk its path for me")
   expect color_seen(tab, on_arrival, later.at).g > 190
@@ -36,7 +36,7 @@ test "nudges give the path, the day and the hour, and end with their riddle" {
 test "chalk doesn't show through a pillar" {
   set_time_limit(120s)
   tab = enter()
-  :lands(dot) = light.fate(:bird, Time { day: 96, minute: 13 * 60 + 15 }) else panic("it's lit")
+  :lands(dot) = light.fate(:bird, time_of("7 April", "13:15")) else panic("it's lit")
   walker = stand(tab, spot(6.0, -3.0), dot.at)
   expect not chapel.is_in_sight(walker.eye(), dot.at)
   tab.click("Chalk its path for me")
@@ -63,7 +63,7 @@ fn dots_near(tab: BrowserTab, stone: Stone) -> Int {
 
 test "the bird's stone is circled by her first nudge" {
   tab = enter()
-  set_dials(tab, 354, 0, 0)
+  set_dials(tab, "21 December", "0:00")
   tab.click("Chalk its path for me")
   expect dots_near(tab, :second_step) == 24
 }
@@ -84,7 +84,7 @@ test "in an old save at the key, only the fourth nudge names and circles the sto
 
   walker = stand(tab, spot(12.0, 0.0), Stone.east_pillar.center)
   on_ring = Stone.east_pillar.center + point(0.038, 0.0, 0.357)  // One of the ring's two top dots.
-  set_dials(tab, 174, 0, 0)
+  set_dials(tab, "24 June", "0:00")
   for (request, advice) in [
     (
       "Chalk its path for me",
@@ -107,20 +107,20 @@ test "in an old save at the key, only the fourth nudge names and circles the sto
   expect dots_near(tab, :east_pillar) == 24 and color_seen(tab, walker, on_ring).g > 190
   expect tab.is_disabled("That’s all there is to tell")
 
-  set_dials(tab, 12, 9, 50)
+  set_dials(tab, "13 January", "9:50")
   expect caption(tab) == "The golden key is on the north wall, 4.3 m from its mark."
 
   // The moment must still fit.
-  set_dials(tab, 354, 10, 22)
+  set_dials(tab, "21 December", "10:22")
   wait(4s)
   expect open_stones(tab) == 3
-  set_dials(tab, 12, 10, 22)
+  set_dials(tab, "13 January", "10:22")
   wait(4s)
   tab.click("Walk on")
   expect tab.attribute(css(".chalk"), "d") == ""
-  set_dials(tab, 271, 9, 0)
+  set_dials(tab, "29 September", "9:00")
   expect caption(tab) == "The violet crown is on the north wall."
-  set_dials(tab, 174, 0, 0)
+  set_dials(tab, "24 June", "0:00")
   tab.click("Chalk its path for me")
   expect dots_near(tab, :north_wall) == 0
 }

@@ -12,7 +12,7 @@ test "seeing the bird on its step opens that stone, and gives the next riddle" {
   tab = enter()
   expect verse(tab)
     == "On Lady Day, about Nones, the red bird leaves her window and alights on the spiral on the second step."
-  set_dials(tab, 83, 14, 55)
+  set_dials(tab, "25 March", "14:55")
   wait(3s)
   expect caption(tab)
     == "The red bird is on its mark. Go and look at the spiral on the second step."
@@ -33,10 +33,10 @@ test "light that only sweeps across the stone opens nothing" {
   set_time_limit(120s)
   tab = at_the_second_step()
   for _ in 0..2 {
-    set_dials(tab, 83, 14, 55)
+    set_dials(tab, "25 March", "14:55")
     wait(1s)
     expect caption(tab) == "The red bird is on its mark. Keep watching…"
-    set_dials(tab, 83, 16, 0)
+    set_dials(tab, "25 March", "16:00")
   }
 
   wait(3s)
@@ -46,7 +46,7 @@ test "light that only sweeps across the stone opens nothing" {
 test "the light has to rest for about a second and a half" {
   set_time_limit(120s)
   tab = at_the_second_step()
-  set_dials(tab, 83, 14, 55)
+  set_dials(tab, "25 March", "14:55")
   wait(1400ms)
   expect open_stones(tab) == 0
   wait(150ms)
@@ -56,7 +56,7 @@ test "the light has to rest for about a second and a half" {
 test "passing hours slow, and then stop for an alignment that she's watching" {
   set_time_limit(120s)
   tab = at_the_second_step()
-  set_dials(tab, 83, 14, 0)
+  set_dials(tab, "25 March", "14:00")
   tab.click("Let the hours pass")
   for (pause, clock) in [(980ms, "14:24"), (40ms, "14:25"), (160ms, "14:25"), (40ms, "14:26")] {
     wait(pause)
@@ -75,7 +75,7 @@ test "passing hours slow, and then stop for an alignment that she's watching" {
 test "hours that are left passing open no stone while she's in another tab" {
   set_time_limit(120s)
   tab = at_the_second_step()
-  set_dials(tab, 83, 14, 41)
+  set_dials(tab, "25 March", "14:41")
   tab.click("Let the hours pass")
   tab.hide()
   wait(4s)
@@ -88,7 +88,7 @@ test "while she can't see the chapel the hours wait and no stone opens, until sh
   set_time_limit(5m)
   (distraction, is_passing) = (each(Distraction.all), each(false, true))
   tab = at_the_second_step()
-  set_dials(tab, 83, 14, if is_passing { 41 } else { 55 })
+  set_dials(tab, "25 March", if is_passing { "14:41" } else { "14:55" })
   if is_passing { tab.click("Let the hours pass") }
   match distraction {
     :another_tab => tab.hide()
@@ -111,19 +111,19 @@ test "the caption says what has become of the figure" {
 
   // The bird is at (10.5, -1.0, 0), and its mark at (15.2, -0.9, 0.4).
   expect caption(tab) == "The red bird is on the floor, 4.7 m from its mark."
-  set_dials(tab, 174, 5, 0)
+  set_dials(tab, "24 June", "5:00")
   expect caption(tab) == "The sun isn’t on the red bird’s window."
-  set_dials(tab, 174, 1, 0)
+  set_dials(tab, "24 June", "1:00")
   expect caption(tab) == "The sun is down, and the red bird sleeps."
   store_save(tab, 1)
-  set_dials(tab, 174, 12, 0)
+  set_dials(tab, "24 June", "12:00")
   expect caption(tab) == "Ivy covers the blue fish."
 }
 
 test "two tabs that witness the same alignment open one stone between them" {
   set_time_limit(120s)
   tabs = [at_the_second_step(), at_the_second_step()]
-  for tab in tabs { set_dials(tab, 83, 14, 55) }
+  for tab in tabs { set_dials(tab, "25 March", "14:55") }
   wait(2s)
   expect tabs.map(tab => open_stones(tab)) == [1, 1]
 }
@@ -132,7 +132,7 @@ test "a tab that has slept through a fresh start doesn't announce a stone that s
   set_time_limit(120s)
   tab = at_the_second_step()
   store_save(tab, 0, seed: 0, is_heard: false)
-  set_dials(tab, 83, 14, 55)
+  set_dials(tab, "25 March", "14:55")
   wait(4s)
   expect stored_save(tab) == save(0, seed: 0) and open_stones(tab) == 0
   expect not tab.is_visible("Behind the spiral on the second step")
@@ -149,7 +149,7 @@ test "whenever another tab saves, it stands, and a discovery is of an open stone
   )
 
   tab = at_the_second_step()
-  set_dials(tab, 83, 14, 55)
+  set_dials(tab, "25 March", "14:55")
   wait(after)
   store_save(tab, solved, seed: seed, is_heard: is_heard)
   wait(5s)
@@ -165,11 +165,11 @@ test "with the browser's storage full, the visit still goes on from stone to sto
   set_time_limit(120s)
   tab = at_the_second_step()
   tab.set_storage_full(true)
-  set_dials(tab, 83, 14, 55)
+  set_dials(tab, "25 March", "14:55")
   wait(4s)
   tab.click("Walk on")
   tab.click("Walk to the spiral on the tomb")
-  set_dials(tab, 32, 12, 0)
+  set_dials(tab, "2 February", "12:00")
   wait(8s)
   expect tab.is_visible("Behind the spiral on the tomb") and open_stones(tab) == 2
   expect stored_save(tab) is none
@@ -185,7 +185,7 @@ test "a drag that a discovery interrupts is over afterward" {
   set_time_limit(120s)
   (target, x, y) = each(("Hour", 59.5, -62.1), ("Inside the chapel", 50.0, 50.0))
   tab = at_the_second_step()
-  set_dials(tab, 83, 14, 55)
+  set_dials(tab, "25 March", "14:55")
   tab.point_at(target, x, y)
   tab.pointer_down()
   wait(4s)
@@ -201,7 +201,7 @@ test "the hare on her stone a day early opens nothing, and on Lady Day she opens
   set_time_limit(120s)
   tab = with_stones_open(2)
   walk_to(tab, "the arrow on the floor")
-  set_dials(tab, 82, 12, 7)
+  set_dials(tab, "24 March", "12:07")
   wait(10s)
   expect caption(tab) == "The green hare is on the arrow on the floor, but the day is wrong."
   expect open_stones(tab) == 2
@@ -216,7 +216,7 @@ test "on the wrong day, passing hours don't stop at the riddle's stone" {
   set_time_limit(120s)
   tab = with_stones_open(2)
   walk_to(tab, "the arrow on the floor")
-  set_dials(tab, 82, 12, 0)
+  set_dials(tab, "24 March", "12:00")
   tab.click("Let the hours pass")
   wait(10s)
   expect reading(tab, "Hour").starts_with("13:") and open_stones(tab) == 2
@@ -226,13 +226,13 @@ test "the star opens only her stone on the floor, and what's behind it doesn't n
   set_time_limit(120s)
   tab = with_stones_open(5)
   walk_to(tab, "the wave on the first step")
-  set_dials(tab, 232, 16, 48)
+  set_dials(tab, "21 August", "16:48")
   wait(3s)
   expect caption(tab)
     == "The amber star is on the wave on the first step, but the setting is wrong."
   expect open_stones(tab) == 5
   tab.click("Walk to the ring on the floor")
-  set_dials(tab, 212, 16, 47)
+  set_dials(tab, "1 August", "16:47")
   wait(7s)
   expect tab.is_visible("Behind the ring on the floor")
   expect tab.texts(css(".discovery .verse p")) == [
@@ -247,7 +247,7 @@ test "the star opens only her stone on the floor, and what's behind it doesn't n
 test "the bird's stone also opens on 18 September" {
   set_time_limit(120s)
   tab = at_the_second_step()
-  set_dials(tab, 260, 15, 0)
+  set_dials(tab, "18 September", "15:00")
   wait(2s)
   expect open_stones(tab) == 1
 }

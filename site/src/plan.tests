@@ -23,7 +23,7 @@ test "the plan shows where each lit figure falls" {
 
 test "a figure that goes out at the door has a ray on the plan, but no spot" {
   tab = enter()
-  set_dials(tab, 109, 6, 37)
+  set_dials(tab, "20 April", "6:37")
   expect tab.count(css(".crown .ray")) == 1 and not lit(tab).has(:crown)
 }
 
@@ -39,7 +39,7 @@ test "a stone on the plan walks her to it, and a second order replaces the first
 // With the moon on the west wall, and how many pixels make a meter of the plan.
 fn under_the_moon() -> (BrowserTab, F64) {
   tab = enter()
-  set_dials(tab, 138, 5, 37)
+  set_dials(tab, "19 May", "5:37")
   expect on_plan(tab, ".moon circle").x.abs() < 0.001
   (tab, tab.bounding_box(css(".walls")).width / chapel.length)
 }

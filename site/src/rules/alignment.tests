@@ -1,8 +1,7 @@
 import ./chapel
+import ./dates { time_of }
 import ./polygon
 import ./space { Spot, spot }
-
-const lady_day_afternoon = Time { day: 83, minute: 14 * 60 + 55 }
 
 fn riddle_for(figure: Figure, stone: Stone, feast: Feast) -> Riddle? {
   Riddle.checked(try alignment_on(feast, figure, stone))
@@ -11,9 +10,9 @@ fn riddle_for(figure: Figure, stone: Stone, feast: Feast) -> Riddle? {
 fn all_riddles() -> List<Riddle> { survey().filter_map(found => Riddle.checked(found)) }
 
 test "the bird lands on the second step on the afternoon of Lady Day" {
-  expect riddle_for(:bird, :second_step, :lady_day)?.time == lady_day_afternoon
+  expect riddle_for(:bird, :second_step, :lady_day)?.time == time_of("25 March", "14:55")
   expect riddle_for(:bird, :second_step, :midsummer) is none
-  expect stone_under(:bird, Time { day: 83, minute: 14 * 60 + 30 }) is none
+  expect stone_under(:bird, time_of("25 March", "14:30")) is none
 }
 
 test "the same sun makes a riddle in April, but not behind September's ivy" {
@@ -52,12 +51,12 @@ test "in every riddle, single rays from all over the figure get through" {
 }
 
 test "a figure whose heart is on the stone is still obstructed if a pillar or a leaf clips it" {
-  (figure, stone, day, minute) = each(
-    (Figure.bird, Stone.floor_southwest, 95, 558),
-    (Figure.fish, Stone.floor_southwest, 121, 702),
+  (figure, stone, time) = each(
+    (Figure.bird, Stone.floor_southwest, time_of("6 April", "9:18")),
+    (Figure.fish, Stone.floor_southwest, time_of("2 May", "11:42")),
   )
-  expect stone_under(figure, Time { day, minute }) == stone
-  expect not is_unobstructed(figure, stone, Time { day, minute })
+  expect stone_under(figure, time) == stone
+  expect not is_unobstructed(figure, stone, time)
 }
 
 test "every riddle's alignment lasts long enough that the dial's steps can't skip it" {

@@ -1,3 +1,5 @@
+import ./dates { day_of, minute_of, time_of }
+
 fn days_in(days: Days) -> List<Int> { List.filled_by(365, day => day).filter(day => days.has(day)) }
 
 // The first and the last minute that are allowed, and how many are.
@@ -16,28 +18,28 @@ test "bell words and the sun's height allow just their own minutes" {
 }
 
 test "a feast, a month and a season allow just their own days" {
-  expect days_in(:feast(:lady_day)) == [83]
+  expect days_in(:feast(:lady_day)) == [day_of("25 March")]
   expect days_in(:month(:january)) == List.filled_by(31, day => day)
-  expect days_in(:season(:spring)) == List.filled_by(92, day => 59 + day)
+  expect days_in(:season(:spring)) == List.filled_by(92, day => day_of("1 March") + day)
 }
 
 test "the day is wrong before the hour, and the hour before the setting" {
   clue = Clue { days: :season(:summer), hours: :bell(17), setting: :floor }
-  expect clue.miss(:first_step, Time { day: 243, minute: 17 * 60 + 30 }) == some(:day)
-  expect clue.miss(:first_step, Time { day: 242, minute: 17 * 60 + 30 }) == some(:hour)
-  expect clue.miss(:first_step, Time { day: 242, minute: 17 * 60 + 29 }) == some(:setting)
-  expect clue.miss(:floor_east, Time { day: 242, minute: 17 * 60 + 29 }) is none
+  expect clue.miss(:first_step, time_of("1 September", "17:30")) == some(:day)
+  expect clue.miss(:first_step, time_of("31 August", "17:30")) == some(:hour)
+  expect clue.miss(:first_step, time_of("31 August", "17:29")) == some(:setting)
+  expect clue.miss(:floor_east, time_of("31 August", "17:29")) is none
 }
 
 test "the altar and the tomb are in no setting" {
   (stone, setting) = (each(Stone.altar, Stone.tomb), each(Setting.all))
-  (clue, time) = (Clue { days: :month(:january), hours: :climbing }, Time { day: 0, minute: 0 })
+  (clue, time) = (Clue { days: :month(:january), hours: :climbing }, time_of("1 January", "0:00"))
   expect clue.allows(stone, time) and not Clue { ..clue, setting }.allows(stone, time)
 }
 
 // No riddle today gets from a season as far as its month, but moving a stone could change that.
 test "a season gives way to the month before the feast, and a feast never gives way" {
-  (feast, minute) = (Feast.dunstan, 5 * 60 + 37)
+  (feast, minute) = (Feast.dunstan, minute_of("5:37"))
   expect ever_closer(least(:moon, feast, minute), :west_wall, feast, minute) == [
     Clue { days: :season(:spring), hours: :climbing },
     Clue { days: :season(:spring), hours: :bell(6) },
@@ -62,5 +64,7 @@ test "a span holds just what its clue allows, even round the end of a dial" (
   for minute in 0..1440 { expect minute_span.has(minute) == hours.has(minute) }
 }
 
-expect Days.season(:winter).span() == Span { first: 334, last: 58 }
-expect Hours.bell(0).span() == Span { first: 23 * 60 + 30, last: 29 }
+expect Days.season(:winter).span()
+  == Span { first: day_of("1 December"), last: day_of("28 February") }
+
+expect Hours.bell(0).span() == Span { first: minute_of("23:30"), last: minute_of("0:29") }

@@ -1,13 +1,13 @@
-import time
 import ./alignment { Alignment }
 import ./calendar { Day, Feast, Month, Season, Time }
+import ./dates { date_of, minute_of, time_of }
 import ./guidance
 import ./light
 import ./quest { Quest }
 import ./stones { Mark, Stone }
 
-fn riddle(figure: Figure, stone: Stone, day: Int, minute: Int) -> Riddle {
-  Riddle.checked(Alignment { figure, stone, time: Time { day, minute } }) else panic("obstructed")
+fn riddle(figure: Figure, stone: Stone, date: Str, clock: Str) -> Riddle {
+  Riddle.checked(Alignment { figure, stone, time: time_of(date, clock) }) else panic("obstructed")
 }
 
 fn all_riddles() -> List<Riddle> {
@@ -17,7 +17,7 @@ fn all_riddles() -> List<Riddle> {
 fn is_later(posed: Riddle) -> Bool { posed.figure is not :bird | :fish }
 
 test "the first verse gives the feast and the hour" {
-  first = riddle(:bird, :second_step, 83, 14 * 60 + 55)
+  first = riddle(:bird, :second_step, "25 March", "14:55")
   expect verse(first) == [
     "On Lady Day, about Nones,",
     "the red bird leaves her window",
@@ -27,10 +27,11 @@ test "the first verse gives the feast and the hour" {
 }
 
 test "later verses give less" {
-  expect verse(riddle(:key, :north_wall, 354, 670))[0] == "In December, an hour before Sext,"
-  expect verse(riddle(:hare, :floor_by_door, 83, 727))[0]
+  expect verse(riddle(:key, :north_wall, "21 December", "11:10"))[0]
+    == "In December, an hour before Sext,"
+  expect verse(riddle(:hare, :floor_by_door, "25 March", "12:07"))[0]
     == "On Lady Day, with the sun at its height,"
-  last = riddle(:moon, :east_wall, 174, 18 * 60 + 26)
+  last = riddle(:moon, :east_wall, "24 June", "18:26")
   expect verse(last)[0] == "On a day in summer, as the sun sinks," and gloss(last) == ""
 }
 
@@ -61,19 +62,20 @@ test "every verse names its own figure and no other, and only the first two name
   }
 }
 
-expect bell_words(9 * 60 + 29) == "about Terce"
-expect bell_words(9 * 60 + 30) == "an hour past Terce"
-expect bell_words(10 * 60 + 30) == "an hour before Sext"
-expect bell_words(23 * 60 + 45) == "about Matins"
+expect bell_words(minute_of("9:29")) == "about Terce"
+expect bell_words(minute_of("9:30")) == "an hour past Terce"
+expect bell_words(minute_of("10:30")) == "an hour before Sext"
+expect bell_words(minute_of("23:45")) == "about Matins"
 
 // What follows reads the words back as a visitor would, with a calendar and bells of her own.
-const months: List<(Text, Text)> = [
-  ("January", "winter"), ("February", "winter"), ("March", "spring"), ("April", "spring"),
-  ("May", "spring"), ("June", "summer"), ("July", "summer"), ("August", "summer"),
-  ("September", "autumn"), ("October", "autumn"), ("November", "autumn"), ("December", "winter"),
-]
+table season_of(month: Str) -> Str {
+  "March" or "April" or "May"            => "spring"
+  "June" or "July" or "August"           => "summer"
+  "September" or "October" or "November" => "autumn"
+  else                                   => "winter"
+}
 
-table date_of(feast: Str) -> Str? {
+table date_of_feast(feast: Str) -> Str? {
   "Hilarymas"        => "13 January"
   "Candlemas"        => "2 February"
   "St David’s Day"   => "1 March"
@@ -104,16 +106,16 @@ table hour_of(bell: Str) -> Int? {
 data Names { date: Text, month: Text, season: Text }
 
 fn names_of(day: Day) -> Names {
-  date = time.Date.parse("2027-01-01")?.plus_days(day) else panic("it's a real date")
-  (month, season) = months[date.month - 1]
-  Names { date: "{date.day} {month}", month, season }
+  date = date_of(day)
+  month = date.cut(' ').1 else panic("a date has a month")
+  Names { date, month, season: season_of(month) }
 }
 
 fn fits_day(words: Str, day: Day) -> Bool {
   names = names_of(day)
   words == "In {names.month}"
     or words == "On a day in {names.season}"
-    or date_of(words.strip_prefix("On ") else "") == names.date
+    or date_of_feast(words.strip_prefix("On ") else "") == names.date
 }
 
 fn fits_minute(words: Str, minute: Minute) -> Bool {
@@ -150,7 +152,7 @@ test "every gloss explains just the feast and the bell that its verse names" {
   (day, hour) = clues_in(posed)
   (feast, bell) = (day.strip_prefix("On ") else "", hour.cut_last(' ').1 else "")
   var notes = List<Text>()
-  if date_of(feast) is some(date) { notes.push("{feast} is {date}.") }
+  if date_of_feast(feast) is some(date) { notes.push("{feast} is {date}.") }
   if hour_of(bell) is some(rung) { notes.push("{bell} is rung at {rung}:00.") }
   expect gloss(posed) == notes.join(" ")
 }
@@ -252,8 +254,8 @@ test "from the hare on, every verse tells just as much as it takes, in order" {
   set_time_limit(120s)
   posed = each(all_riddles().filter(is_later))
   (names, minute) = (names_of(posed.time.day), posed.time.minute)
-  feast =
-    Feast.all.first_where(feast => date_of(feast.title) == names.date) else panic("it's a feast")
+  feast = Feast.all.first_where(feast => date_of_feast(feast.title) == names.date)
+    else panic("it's a feast")
   (on_feast, in_month) = ("On {feast.title}", "In {names.month}")
   by_sun = ["as the sun climbs", "with the sun at its height", "as the sun sinks"].first_where(
     words => fits_minute(words, minute)

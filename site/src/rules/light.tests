@@ -1,33 +1,34 @@
+import ./dates { day_of, time_of }
 import ./space { point, spot }
 
-fn at(day: Int, hour: Int, minute: Int) -> Time { Time { day, minute: hour * 60 + minute } }
-
-fn hit_of(figure: Figure, time: Time) -> Hit {
-  :lands(hit) = fate(figure, time) else panic("the figure isn't lit")
+fn hit_of(figure: Figure, date: Str, clock: Str) -> Hit {
+  :lands(hit) = fate(figure, time_of(date, clock)) else panic("the figure isn't lit")
   hit
 }
 
 // The bird is 4 m up the south wall, and the noon sun is 61.44° high in June and 14.56° in
 // December.
 test "at noon the bird is on the floor in June, and on the north wall in December" {
-  expect (hit_of(:bird, at(171, 12, 0)).at - point(10.0, -5.0 + 2.177, 0.0)).length() < 0.01
-  expect (hit_of(:bird, at(354, 12, 0)).at - point(10.0, 5.0, 4.0 - 2.597)).length() < 0.01
+  expect (hit_of(:bird, "21 June", "12:00").at - point(10.0, -5.0 + 2.177, 0.0)).length() < 0.01
+  expect (hit_of(:bird, "21 December", "12:00").at - point(10.0, 5.0, 4.0 - 2.597)).length() < 0.01
 }
 
 test "the light moves east as the sun moves west" {
-  expect hit_of(:bird, at(83, 11, 0)).at.x < 10.0 < hit_of(:bird, at(83, 13, 0)).at.x
+  expect hit_of(:bird, "25 March", "11:00").at.x < 10.0 < hit_of(:bird, "25 March", "13:00").at.x
 }
 
 test "night, the wall, a pillar and the ivy each stop a figure" {
-  expect fate(:bird, at(83, 23, 0)) == :sun_is_down
-  expect fate(:star, at(83, 9, 0)) == :window_in_shade
-  expect hit_of(:bird, at(83, 10, 0)).part == :pillar(3)
-  expect fate(:hare, at(200, 12, 0)) == :behind_ivy
+  expect fate(:bird, time_of("25 March", "23:00")) == :sun_is_down
+  expect fate(:star, time_of("25 March", "9:00")) == :window_in_shade
+  expect hit_of(:bird, "25 March", "10:00").part == :pillar(3)
+  expect fate(:hare, time_of("20 July", "12:00")) == :behind_ivy
 }
 
 test "the moon, in the north wall, gets the sun only in the light half of the year" {
-  expect fate(:moon, at(174, 5, 0)) is :lands(_)
-  for hour in 0..24 { expect fate(:moon, at(32, hour, 0)) is not :lands(_) }
+  expect fate(:moon, time_of("24 June", "5:00")) is :lands(_)
+  for hour in 0..24 {
+    expect fate(:moon, time_of("2 February", "{hour}:00")) is not :lands(_)
+  }
 }
 
 test "all the light that comes in lands somewhere, and only once" (time: Time) {
@@ -80,11 +81,11 @@ test "the pools agree with rays that are followed one at a time" (time: Time) {
 }
 
 test "a leaf over its heart stops a figure, though most of its outline is still clear" {
-  (figure, day) = each((Figure.fish, 132), (Figure.hare, 138))  // 13 and 19 May
+  (figure, day) = each((Figure.fish, day_of("13 May")), (Figure.hare, day_of("19 May")))
   (leaves, outline) = (ivy.vine_on(figure).leaves_on(day), figure.outline())
   expect outline.count(corner => ivy.is_under(leaves, corner)) * 2 <= outline.size
-  expect fate(figure, at(day, 12, 0)) == :behind_ivy
-  expect fate(figure, at(day - 1, 12, 0)) is :lands(_)
+  expect fate(figure, Time { day, minute: 12 * 60 }) == :behind_ivy
+  expect fate(figure, Time { day: day - 1, minute: 12 * 60 }) is :lands(_)
 }
 
 // Stones open by `fate`, and the picture is made from the pools, so the two have to agree.
@@ -100,7 +101,7 @@ test "on every day, a figure is said to land just when its color is painted ther
   }
 
   for day in 0..365 {
-    time = at(day, hour, 7)
+    time = Time { day, minute: hour * 60 + 7 }
     beam = beam_through(opening.plane, time) else continue
     hit = chapel.first_hit(opening.plane.origin, beam.travel) else panic("the room is closed")
     is_painted = painted_at(pools_from(opening, time), hit.at) == figure.tint

@@ -1,10 +1,11 @@
-import ./calendar { Day, days_in_year }
+import ./calendar { days_in_year }
+import ./dates { day_of, time_of }
 import ./quest { Quest }
 import ./windows
 
 // The stretches of a day when the hours linger, in the first chain.
-fn lingering(solved: quest.Count, given: Nudge?, day: Day) -> Text {
-  sought = Quest(842, solved).current()
+fn lingering(solved: quest.Count, given: Nudge?, date: Str) -> Text {
+  (sought, day) = (Quest(842, solved).current(), day_of(date))
   is_slow =
     List.filled_by(minutes_in_day, minute => stay_at(Time { day, minute }, sought, given) == 200ms)
   var stretches = List<Text>(), first = 0
@@ -21,20 +22,19 @@ fn lingering(solved: quest.Count, given: Nudge?, day: Day) -> Text {
 // The bird passes three other stones on 25 March, the fish two on 2 February, and the key two on
 // 13 January.
 test lingering {
-  0, none, 83         => "14:25 to 15:19"
-  0, some(:hour), 83  => "14:25 to 15:19"
-  0, none, 75         => "14:31 to 15:03"
-  0, none, 32         => ""
-  1, none, 32         => "11:35 to 12:25"
-  3, some(:stone), 12 => "10:11 to 10:44"
-  3, some(:hour), 12  => "10:11 to 10:44, 10:50 to 11:31, 13:24 to 13:45"
-  3, none, 12         => "10:11 to 10:44, 10:50 to 11:31, 13:24 to 13:45"
-  7, none, 83         => ""
+  0, none, "25 March"           => "14:25 to 15:19"
+  0, some(:hour), "25 March"    => "14:25 to 15:19"
+  0, none, "17 March"           => "14:31 to 15:03"
+  0, none, "2 February"         => ""
+  1, none, "2 February"         => "11:35 to 12:25"
+  3, some(:stone), "13 January" => "10:11 to 10:44"
+  3, some(:hour), "13 January"  => "10:11 to 10:44, 10:50 to 11:31, 13:24 to 13:45"
+  3, none, "13 January"         => "10:11 to 10:44, 10:50 to 11:31, 13:24 to 13:45"
+  7, none, "25 March"           => ""
 }
 
 test "the hours don't linger for a figure that the ivy keeps from its stone" {
-  (day, minute) = (260, 12 * 60 + 7)  // 18 September, when the sun is as on Lady Day.
-  time = Time { day, minute }
+  time = time_of("18 September", "12:07")  // The sun is then as on Lady Day.
   beam = light.beam_through(windows.plane_of(:hare), time) else panic("the sun is on her window")
   stone = Stone.floor_by_door
   expect (stone.plane().crossing(beam.source.origin, beam.travel) - stone.center).length() < 1.0

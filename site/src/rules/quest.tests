@@ -1,3 +1,4 @@
+import ./dates { date_of, time_of }
 import ./visitor { on_arrival }
 
 fn watching(stone: Stone) -> Visitor { visitor.facing(stone, (stone.center + stone.facing).xy()) }
@@ -28,23 +29,23 @@ test "a later riddle can't be answered early, nor the first from afar" {
 }
 
 test "in the first chain, the bird opens her stone on any day, and the rest only when it fits" {
-  (figure, stone, day, hour, minute, opens) = each(
-    (Figure.bird, Stone.second_step, 260, 15, 0, true),    // 18 September
-    (Figure.fish, Stone.tomb, 33, 12, 0, true),            // The day after Candlemas
-    (Figure.hare, Stone.floor_by_door, 82, 12, 7, false),  // 24 March
-    (Figure.hare, Stone.floor_by_door, 83, 12, 7, true),
-    (Figure.key, Stone.north_wall, 12, 11, 10, false),    // 13 January
-    (Figure.key, Stone.east_pillar, 354, 10, 22, false),  // 21 December
-    (Figure.key, Stone.east_pillar, 19, 10, 22, true),    // 20 January
-    (Figure.key, Stone.east_pillar, 12, 10, 29, true),
-    (Figure.key, Stone.east_pillar, 12, 10, 30, false),
-    (Figure.crown, Stone.north_wall, 271, 9, 18, true),   // 29 September
-    (Figure.star, Stone.first_step, 232, 16, 48, false),  // 21 August
-    (Figure.star, Stone.floor_east, 212, 16, 47, true),   // 1 August
-    (Figure.moon, Stone.west_wall, 138, 5, 37, true),     // 19 May
+  (figure, stone, date, clock, opens) = each(
+    (Figure.bird, Stone.second_step, "18 September", "15:00", true),
+    (Figure.fish, Stone.tomb, "3 February", "12:00", true),  // The day after Candlemas
+    (Figure.hare, Stone.floor_by_door, "24 March", "12:07", false),
+    (Figure.hare, Stone.floor_by_door, "25 March", "12:07", true),
+    (Figure.key, Stone.north_wall, "13 January", "11:10", false),
+    (Figure.key, Stone.east_pillar, "21 December", "10:22", false),
+    (Figure.key, Stone.east_pillar, "20 January", "10:22", true),
+    (Figure.key, Stone.east_pillar, "13 January", "10:29", true),
+    (Figure.key, Stone.east_pillar, "13 January", "10:30", false),
+    (Figure.crown, Stone.north_wall, "29 September", "9:18", true),
+    (Figure.star, Stone.first_step, "21 August", "16:48", false),
+    (Figure.star, Stone.floor_east, "1 August", "16:47", true),
+    (Figure.moon, Stone.west_wall, "19 May", "5:37", true),
   )
 
-  time = Time { day, minute: hour * 60 + minute }
+  time = time_of(date, clock)
   var quest = Quest(842, Int(figure))
   expect stone_under(figure, time) == stone
   expect quest.witness(time, watching(stone)) == if opens { some(stone) } else { none }
@@ -58,19 +59,22 @@ test "different seeds give different chains" {
 // A save holds only a seed. If this fails, returning visitors will find other stones open.
 test "a saved seed keeps its chain" {
   expect stones_and_days(842) == [
-    (:second_step, 83), (:tomb, 32), (:floor_by_door, 83), (:east_pillar, 12), (:north_wall, 271),
-    (:floor_east, 212), (:west_wall, 138),
+    (:second_step, "25 March"), (:tomb, "2 February"), (:floor_by_door, "25 March"),
+    (:east_pillar, "13 January"), (:north_wall, "29 September"), (:floor_east, "1 August"),
+    (:west_wall, "19 May"),
   ]
   expect stones_and_days(0) == [
-    (:third_step, 243), (:floor_middle, 83), (:west_pillar, 32), (:east_pillar, 354),
-    (:first_step, 138), (:floor_north, 212), (:east_wall, 138),
+    (:third_step, "1 September"), (:floor_middle, "25 March"), (:west_pillar, "2 February"),
+    (:east_pillar, "21 December"), (:first_step, "19 May"), (:floor_north, "1 August"),
+    (:east_wall, "19 May"),
   ]
   expect stones_and_days(999_999_999) == [
-    (:third_step, 243), (:west_pillar, 32), (:floor_by_door, 83), (:north_wall, 12),
-    (:floor_middle, 212), (:floor_east, 212), (:east_wall, 138),
+    (:third_step, "1 September"), (:west_pillar, "2 February"), (:floor_by_door, "25 March"),
+    (:north_wall, "13 January"), (:floor_middle, "1 August"), (:floor_east, "1 August"),
+    (:east_wall, "19 May"),
   ]
 }
 
-fn stones_and_days(seed: Int) -> List<(Stone, Int)> {
-  Quest(seed, 0).riddles.map(riddle => (riddle.stone, Int(riddle.time.day)))
+fn stones_and_days(seed: Int) -> List<(Stone, Text)> {
+  Quest(seed, 0).riddles.map(riddle => (riddle.stone, date_of(riddle.time.day)))
 }

@@ -1,33 +1,35 @@
+import ./dates { day_of, minute_of, time_of }
+
 // The expected figures are an almanac's, for 52° north and without refraction.
 
 test "the sun's declination follows the almanac through the year" {
-  (day, degrees) = each(
-    (0, -23.0),
-    (32, -16.8),
-    (78, -0.1),
-    (120, 15.1),
-    (171, 23.44),
-    (212, 18.0),
-    (265, -0.1),
-    (304, -14.4),
-    (354, -23.44),
+  (date, degrees) = each(
+    ("1 January", -23.0),
+    ("2 February", -16.8),
+    ("20 March", -0.1),
+    ("1 May", 15.1),
+    ("21 June", 23.44),
+    ("1 August", 18.0),
+    ("23 September", -0.1),
+    ("1 November", -14.4),
+    ("21 December", -23.44),
   )
-  expect declination(day).to_degrees().is_near(degrees, 0.25)
+  expect declination(day_of(date)).to_degrees().is_near(degrees, 0.25)
 }
 
 test "the noon sun is high in June and low in December" {
-  expect altitude(Time { day: 171, minute: 720 }).is_near(61.44, 0.05)
-  expect altitude(Time { day: 354, minute: 720 }).is_near(14.56, 0.05)
+  expect altitude(time_of("21 June", "12:00")).is_near(61.44, 0.05)
+  expect altitude(time_of("21 December", "12:00")).is_near(14.56, 0.05)
 }
 
 test "at the equinox the sun rises in the east, passes south and sets in the west" {
-  expect direction(Time { day: 78, minute: 360 }).x > 0.999
-  expect (direction(Time { day: 78, minute: 720 }) - point(0.0, -0.788, 0.616)).length() < 0.01
-  expect direction(Time { day: 78, minute: 1080 }).x < -0.999
+  expect direction(time_of("20 March", "6:00")).x > 0.999
+  expect (direction(time_of("20 March", "12:00")) - point(0.0, -0.788, 0.616)).length() < 0.01
+  expect direction(time_of("20 March", "18:00")).x < -0.999
 }
 
-expect daylight(171) == (3 * 60 + 45, 20 * 60 + 15)
-expect daylight(354) == (8 * 60 + 15, 15 * 60 + 45)
+expect daylight(day_of("21 June")) == (minute_of("3:45"), minute_of("20:15"))
+expect daylight(day_of("21 December")) == (minute_of("8:15"), minute_of("15:45"))
 
 test "the sun is up from sunrise to sunset" (time: Time) {
   (sunrise, sunset) = daylight(time.day)
