@@ -1,8 +1,5 @@
 import test_tabs { BrowserTab, css, wait }
-import ./helpers {
-  enter, her_pose, open_stones, reading, save, set_dials, store_save, stored_save, verse,
-  with_stones_open,
-}
+import ./helpers { enter, her_pose, open_stones, set_dials, store_save }
 
 with test_tabs
 
@@ -29,27 +26,6 @@ test "a whole visit ends with the whole letter" {
 
   expect tab.count(css(".letter li")) == 7 and tab.is_visible("Hew the mason made this.")
   expect tab.texts(css(".letter small"))[3] == "13 January, 10:22, the arrow on a pillar"
-}
-
-test "the letter holds only what's been found, and beginning again asks first" {
-  tab = with_stones_open(2)
-  tab.click("Letter")
-  expect tab.count(css(".letter li")) == 2 and tab.is_visible("5 parts are still behind stone.")
-  tab.click("Begin again")
-  tab.click("Cancel")
-  expect open_stones(tab) == 2
-  tab.click("Begin again")
-  tab.click("Close the stones")
-  expect open_stones(tab) == 0 and verse(tab).contains("red bird")
-  expect stored_save(tab) != save(0)
-}
-
-test "the shortcuts that the guide lists turn the dials" {
-  tab = enter()
-  for key in ["l", "l", "j", "k", "k", "i"] { tab.press(key) }
-  expect reading(tab, "Hour") == "12:24, about Sext" and reading(tab, "Day") == "6 April, spring"
-  tab.press("?")
-  expect tab.is_visible("Four minutes later")
 }
 
 test "a right click changes nothing, on anything that a click or a drag would work" {

@@ -50,17 +50,6 @@ test "half an hour later the bird has moved east, and at midnight it's gone" {
   expect is_shade(color_seen(tab, on_arrival, later))
 }
 
-test "the hours pass into the next day, until a dial is touched" {
-  tab = enter()
-  tab.press_in("Hour", "end")
-  tab.click("Let the hours pass")
-  wait(100ms)
-  expect reading(tab, "Day") == "8 April, spring"
-  tab.click("Two minutes later")
-  wait(1s)
-  expect reading(tab, "Hour") == "0:21, about Matins"
-}
-
 // The first and the last setting inside a dial's mark, read from the ends of its outer arc.
 fn marked(tab: BrowserTab, dial: Str, count: Int) -> (F64, F64) {
   path = tab.attribute(css("[aria-label={dial}] .allowed"), "d") else panic("it has no mark")

@@ -1,7 +1,15 @@
-import test_tabs { BrowserTab, css }
-import ./helpers { enter, reading }
+import test_tabs { BrowserTab, css, wait }
+import ./helpers { enter, is_running, is_stopped_at, minute_shown, reading, set_dials }
 
 with test_tabs
+
+test "the shortcuts that the guide lists turn the dials" {
+  tab = enter()
+  for key in ["l", "l", "j", "k", "k", "i"] { tab.press(key) }
+  expect reading(tab, "Hour") == "12:24, about Sext" and reading(tab, "Day") == "6 April, spring"
+  tab.press("?")
+  expect tab.is_visible("Four minutes later")
+}
 
 // What a key can change, apart from where she is.
 fn controls(tab: BrowserTab) -> (Text, Text, Text?, List<Text>, Int) {
@@ -44,4 +52,35 @@ test "a held Enter counts once on every button" {
     expect tab.count(css("aside button:focus, aside [role=slider]:focus")) == 1
     expect_repeats(tab, "enter", false)
   }
+}
+
+test "a held P starts or stops the hours once, and a held L keeps turning the dial" {
+  set_time_limit(120s)
+  tab = enter()
+  set_dials(tab, "25 March", "9:00")
+  for is_started in [true, false] {
+    tab.key_down("p")
+    for _ in 0..5 {
+      wait(80ms)
+      tab.key_repeat("p")
+      expect is_running(tab) == is_started
+    }
+
+    tab.key_up("p")
+    minute = minute_shown(tab)
+    wait(400ms)
+    expect is_running(tab) == is_started and (minute_shown(tab) > minute) == is_started
+  }
+
+  set_dials(tab, "25 March", "9:00")
+  tab.key_down("l")
+  for _ in 0..5 { tab.key_repeat("l") }
+  tab.key_up("l")
+  expect is_stopped_at(tab, "9:24")
+}
+
+test "the guide says that the hours linger" {
+  tab = enter()
+  tab.click("Help")
+  expect tab.has_text(css(".help"), "Let the hours pass, and they linger")
 }

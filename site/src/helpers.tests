@@ -1,5 +1,5 @@
 import math { tau }
-import test_tabs { BrowserTab, TestColor, css, open_blank_tab, wait }
+import test_tabs { BrowserTab, TestColor, css, open_blank_tab, role, wait }
 import ./paint/camera { Camera }
 import ./rules/chapel
 import ./rules/dates { day_of, minute_of }
@@ -77,6 +77,21 @@ pub fn is_shade(color: TestColor) -> Bool { color.r < 120 and color.g < 120 and 
 
 pub fn reading(tab: BrowserTab, dial: Str) -> Text { tab.attribute(dial, "aria-valuetext") else "" }
 
+pub fn minute_shown(tab: BrowserTab) -> Int {
+  tab.attribute("Hour", "aria-valuenow")?.to_int() else panic("the dial has a value")
+}
+
+// This goes by the role, since its tooltip has the same words.
+pub fn pass_button() -> Text { role(:button, "Let the hours pass") }
+
+pub fn is_running(tab: BrowserTab) -> Bool {
+  tab.attribute(pass_button(), "aria-pressed") == "true"
+}
+
+pub fn is_stopped_at(tab: BrowserTab, clock: Str) -> Bool {
+  minute_shown(tab) == minute_of(clock) and not is_running(tab)
+}
+
 // Where a circle on the plan is, in the chapel's own coordinates.
 pub fn on_plan(tab: BrowserTab, selector: Str) -> Spot {
   [x, y] = ["cx", "cy"].filter_map(name => tab.attribute(css(selector), name)?.to_float())
@@ -118,6 +133,18 @@ pub fn set_dials(tab: BrowserTab, date: Str, clock: Str) {
 pub fn take_nudge(tab: BrowserTab, request: Str) {
   tab.click(request)
   wait(600ms)
+}
+
+// From the hare on there are four, and the last names the stone.
+pub fn take_all_nudges(tab: BrowserTab) {
+  for request in [
+    "Chalk its path for me",
+    "Tell me the day",
+    "Tell me the hour",
+    "Tell me the stone",
+  ] {
+    take_nudge(tab, request)
+  }
 }
 
 pub fn caption(tab: BrowserTab) -> Text { tab.texts(css(".caption")).join("") }

@@ -1,10 +1,9 @@
 import random
 import test_tabs { BrowserTab, css, role, wait }
 import ./helpers {
-  at_the_second_step, caption, enter, hold, open_stones, set_dials, store_save, take_nudge,
-  with_stones_open,
+  at_the_second_step, caption, enter, hold, is_running, is_stopped_at, minute_shown, open_stones,
+  pass_button, reading, set_dials, store_save, take_nudge, walk_to, with_stones_open,
 }
-import ./rules/calendar { clock_text }
 import ./rules/dates { minute_of }
 
 with test_tabs
@@ -17,15 +16,6 @@ fn pass_from(tab: BrowserTab, date: Str, clock: Str) {
   tab.click("Let the hours pass")
   wait(20ms)
 }
-
-fn minute_shown(tab: BrowserTab) -> Int {
-  tab.attribute("Hour", "aria-valuenow")?.to_int() else panic("the dial has a setting")
-}
-
-// Its tooltip has the same words.
-fn pass_button() -> Text { role(:button, "Let the hours pass") }
-
-fn is_running(tab: BrowserTab) -> Bool { tab.attribute(pass_button(), "aria-pressed") == "true" }
 
 // How long the dial takes to reach a time. It has to show every minute on the way, in order.
 fn time_until(tab: BrowserTab, clock: Str) -> Duration {
@@ -92,6 +82,17 @@ test "on 13 January the key lingers at any marked stone, and once she's told, on
   expect time_until(tab, "11:00") == past_the_ring
 }
 
+test "the hours pass into the next day, until a dial is touched" {
+  tab = enter()
+  tab.press_in("Hour", "end")
+  tab.click("Let the hours pass")
+  wait(100ms)
+  expect reading(tab, "Day") == "8 April, spring"
+  tab.click("Two minutes later")
+  wait(1s)
+  expect reading(tab, "Hour") == "0:21, about Matins"
+}
+
 test "a hand on the dial stops lingering hours, and they linger on when they're started again" {
   set_time_limit(120s)
   tab = enter()
@@ -99,7 +100,7 @@ test "a hand on the dial stops lingering hours, and they linger on when they're 
   expect time_until(tab, "14:40") == 1s
   tab.click("Two minutes later")
   wait(1s)
-  expect clock_text(minute_shown(tab)) == "14:42" and not is_running(tab)
+  expect is_stopped_at(tab, "14:42")
   tab.click("Let the hours pass")
   wait(20ms)
   expect time_until(tab, "14:47") == 1s
@@ -112,8 +113,34 @@ test "with all seven stones open, the hours don't linger" {
   expect time_until(tab, "15:19") == 2160ms
 }
 
-fn is_stopped_at(tab: BrowserTab, clock: Str) -> Bool {
-  clock_text(minute_shown(tab)) == clock and not is_running(tab)
+test "passing hours slow, and then stop for an alignment that she's watching" {
+  set_time_limit(120s)
+  tab = at_the_second_step()
+  set_dials(tab, "25 March", "14:00")
+  tab.click("Let the hours pass")
+  for (pause, clock) in [(980ms, "14:24"), (40ms, "14:25"), (160ms, "14:25"), (40ms, "14:26")] {
+    wait(pause)
+    expect reading(tab, "Hour").starts_with(clock)
+  }
+
+  wait(3600ms)
+  expect reading(tab, "Hour").starts_with("14:44")
+  expect tab.attribute("Let the hours pass", "aria-pressed") == "false"
+  wait(1400ms)
+  expect open_stones(tab) == 0
+  wait(150ms)
+  expect open_stones(tab) == 1 and reading(tab, "Hour").starts_with("14:44")
+}
+
+// Stopping there, or starting the thread of light, would tell her which stone is the hare's.
+test "on the wrong day, passing hours don't stop at the riddle's stone" {
+  set_time_limit(120s)
+  tab = with_stones_open(2)
+  walk_to(tab, "the arrow on the floor")
+  set_dials(tab, "24 March", "12:00")
+  tab.click("Let the hours pass")
+  wait(10s)
+  expect reading(tab, "Hour").starts_with("13:") and open_stones(tab) == 2
 }
 
 test "asking for the hours while she's watching does nothing, and the stone opens as usual" {
@@ -224,35 +251,4 @@ test "whatever she does, asking for the hours works just when no stone is holdin
   }
 
   expect refused > 0 and granted > 0  // Otherwise this seed no longer tests anything.
-}
-
-test "a held P starts or stops the hours once, and a held L keeps turning the dial" {
-  set_time_limit(120s)
-  tab = enter()
-  set_dials(tab, "25 March", "9:00")
-  for is_started in [true, false] {
-    tab.key_down("p")
-    for _ in 0..5 {
-      wait(80ms)
-      tab.key_repeat("p")
-      expect is_running(tab) == is_started
-    }
-
-    tab.key_up("p")
-    minute = minute_shown(tab)
-    wait(400ms)
-    expect is_running(tab) == is_started and (minute_shown(tab) > minute) == is_started
-  }
-
-  set_dials(tab, "25 March", "9:00")
-  tab.key_down("l")
-  for _ in 0..5 { tab.key_repeat("l") }
-  tab.key_up("l")
-  expect is_stopped_at(tab, "9:24")
-}
-
-test "the guide says that the hours linger" {
-  tab = enter()
-  tab.click("Help")
-  expect tab.has_text(css(".help"), "Let the hours pass, and they linger")
 }

@@ -2,7 +2,7 @@ import random
 import test_tabs { BrowserTab, css, wait }
 import ./helpers {
   caption, color_seen, enter, is_shade, open_stones, set_dials, settle, stand, store_save,
-  take_nudge, verse, with_stones_open,
+  take_all_nudges, take_nudge, verse, walk_to, with_stones_open,
 }
 import ./rules/chapel
 import ./rules/dates { time_of }
@@ -12,6 +12,8 @@ import ./rules/stones { Stone }
 import ./rules/visitor { on_arrival }
 
 with test_tabs
+
+fn advice(tab: BrowserTab) -> Text { tab.texts(css(".advice")).join("") }
 
 test "nudges give the path, the day and the hour, and end with their riddle" {
   tab = enter()
@@ -68,24 +70,13 @@ test "the bird's stone is circled by her first nudge" {
   expect dots_near(tab, :second_step) == 24
 }
 
-test "in an old save at the key, only the fourth nudge names and circles the stone" {
+test "at the key, only the fourth nudge names and circles the stone" {
   set_time_limit(120s)
   tab = with_stones_open(3)
-  tab.reload()
-  expect open_stones(tab) == 3
-    and verse(tab).starts_with("In January, an hour past Terce, the golden key")
-  for stone in [
-    "the spiral on the second step",
-    "the spiral on the tomb",
-    "the arrow on the floor",
-  ] {
-    expect tab.count(css(".stone.open[aria-label='Walk to {stone}']")) == 1
-  }
-
   walker = stand(tab, spot(12.0, 0.0), Stone.east_pillar.center)
   on_ring = Stone.east_pillar.center + point(0.038, 0.0, 0.357)  // One of the ring's two top dots.
   set_dials(tab, "24 June", "0:00")
-  for (request, advice) in [
+  for (request, answer) in [
     (
       "Chalk its path for me",
       "The dots are its path today. On the verse’s days, see which marked stones they cross, and then try the hour.",
@@ -94,26 +85,47 @@ test "in an old save at the key, only the fourth nudge names and circles the sto
     ("Tell me the hour", "The builder’s day is 13 January, at 10:22."),
   ] {
     take_nudge(tab, request)
-    expect tab.texts(css(".advice")) == [advice]
+    expect tab.texts(css(".advice")) == [answer]
     expect tab.attribute(css(".chalk"), "d") != "" and dots_near(tab, :east_pillar) == 0
     expect is_shade(color_seen(tab, walker, on_ring))
   }
 
-  tab.click("Tell me the stone")
-  settle()
+  take_nudge(tab, "Tell me the stone")
   expect tab.texts(css(".advice")) == [
     "The builder’s day is 13 January, at 10:22. His stone is the arrow on a pillar, circled in chalk.",
   ]
   expect dots_near(tab, :east_pillar) == 24 and color_seen(tab, walker, on_ring).g > 190
   expect tab.is_disabled("That’s all there is to tell")
+}
 
+fn told_the_keys_stone() -> BrowserTab {
+  tab = with_stones_open(3)
+  take_all_nudges(tab)
+  walk_to(tab, "the arrow on a pillar")
+  tab
+}
+
+test "after the fourth nudge, the caption gives the distance" {
+  set_time_limit(120s)
+  tab = told_the_keys_stone()
   set_dials(tab, "13 January", "9:50")
   expect caption(tab) == "The golden key is on the north wall, 4.3 m from its mark."
+}
 
-  // The moment must still fit.
+test "after the fourth nudge, the moment must still fit" {
+  set_time_limit(120s)
+  tab = told_the_keys_stone()
   set_dials(tab, "21 December", "10:22")
   wait(4s)
   expect open_stones(tab) == 3
+  set_dials(tab, "13 January", "10:22")
+  wait(4s)
+  expect open_stones(tab) == 4
+}
+
+test "the fourth nudge gives nothing away about the next riddle's stone" {
+  set_time_limit(120s)
+  tab = told_the_keys_stone()
   set_dials(tab, "13 January", "10:22")
   wait(4s)
   tab.click("Walk on")
@@ -152,8 +164,6 @@ test "no verse or advice pushes the dials down" {
     expect tab.is_disabled("That’s all there is to tell")
   }
 }
-
-fn advice(tab: BrowserTab) -> Text { tab.texts(css(".advice")).join("") }
 
 test "a double click on the hour doesn't also name the stone" {
   set_time_limit(120s)
@@ -251,9 +261,10 @@ test "any kind of press gives one nudge, or none within half a second of the las
 
     expect (press, gap, nudges_given(tab)) == (press, gap, count)
 
-    // Another riddle takes over while there's still room for a nudge too many.
+    // The key and the crown take turns. A new riddle starts without nudges, so there's always room
+    // for one too many.
     if count == 3 {
-      (solved, count) = (7 - solved, 0)
+      (solved, count) = (if solved == 3 { 4 } else { 3 }, 0)
       store_save(tab, solved)
     }
   }

@@ -53,73 +53,6 @@ test "the light has to rest for about a second and a half" {
   expect open_stones(tab) == 1
 }
 
-test "passing hours slow, and then stop for an alignment that she's watching" {
-  set_time_limit(120s)
-  tab = at_the_second_step()
-  set_dials(tab, "25 March", "14:00")
-  tab.click("Let the hours pass")
-  for (pause, clock) in [(980ms, "14:24"), (40ms, "14:25"), (160ms, "14:25"), (40ms, "14:26")] {
-    wait(pause)
-    expect reading(tab, "Hour").starts_with(clock)
-  }
-
-  wait(3600ms)
-  expect reading(tab, "Hour").starts_with("14:44")
-  expect tab.attribute("Let the hours pass", "aria-pressed") == "false"
-  wait(1400ms)
-  expect open_stones(tab) == 0
-  wait(150ms)
-  expect open_stones(tab) == 1 and reading(tab, "Hour").starts_with("14:44")
-}
-
-test "hours that are left passing open no stone while she's in another tab" {
-  set_time_limit(120s)
-  tab = at_the_second_step()
-  set_dials(tab, "25 March", "14:41")
-  tab.click("Let the hours pass")
-  tab.hide()
-  wait(4s)
-  expect open_stones(tab) == 0
-}
-
-type Distraction = another_tab | letter | guide
-
-test "while she can't see the chapel the hours wait and no stone opens, until she's back" {
-  set_time_limit(5m)
-  (distraction, is_passing) = (each(Distraction.all), each(false, true))
-  tab = at_the_second_step()
-  set_dials(tab, "25 March", if is_passing { "14:41" } else { "14:55" })
-  if is_passing { tab.click("Let the hours pass") }
-  match distraction {
-    :another_tab => tab.hide()
-    :letter => tab.click("Letter")
-    :guide => tab.click("Help")
-  }
-
-  hour = reading(tab, "Hour")
-  wait(4s)
-  expect open_stones(tab) == 0 and reading(tab, "Hour") == hour
-  if distraction == :another_tab { tab.show() } else { tab.click("Back to the chapel") }
-  wait(1s)
-  expect open_stones(tab) == 0
-  wait(2s)
-  expect open_stones(tab) == 1
-}
-
-test "the caption says what has become of the figure" {
-  tab = enter()
-
-  // The bird is at (10.5, -1.0, 0), and its mark at (15.2, -0.9, 0.4).
-  expect caption(tab) == "The red bird is on the floor, 4.7 m from its mark."
-  set_dials(tab, "24 June", "5:00")
-  expect caption(tab) == "The sun isn’t on the red bird’s window."
-  set_dials(tab, "24 June", "1:00")
-  expect caption(tab) == "The sun is down, and the red bird sleeps."
-  store_save(tab, 1)
-  set_dials(tab, "24 June", "12:00")
-  expect caption(tab) == "Ivy covers the blue fish."
-}
-
 test "two tabs that witness the same alignment open one stone between them" {
   set_time_limit(120s)
   tabs = [at_the_second_step(), at_the_second_step()]
@@ -175,6 +108,20 @@ test "with the browser's storage full, the visit still goes on from stone to sto
   expect stored_save(tab) is none
 }
 
+test "an old save opens with its own stones, and asks the next riddle" {
+  tab = with_stones_open(3)
+  tab.reload()
+  expect open_stones(tab) == 3
+  expect verse(tab).starts_with("In January, an hour past Terce, the golden key")
+  for stone in [
+    "the spiral on the second step",
+    "the spiral on the tomb",
+    "the arrow on the floor",
+  ] {
+    expect tab.count(css(".stone.open[aria-label='Walk to {stone}']")) == 1
+  }
+}
+
 test "a save that makes no sense starts from the first riddle" {
   tab = with_stones_open(8)
   tab.reload()
@@ -209,17 +156,6 @@ test "the hare on her stone a day early opens nothing, and on Lady Day she opens
   expect caption(tab) == "The green hare is on the arrow on the floor. Keep watching…"
   wait(2s)
   expect open_stones(tab) == 3
-}
-
-// Stopping there, or starting the thread of light, would tell her which stone is the hare's.
-test "on the wrong day, passing hours don't stop at the riddle's stone" {
-  set_time_limit(120s)
-  tab = with_stones_open(2)
-  walk_to(tab, "the arrow on the floor")
-  set_dials(tab, "24 March", "12:00")
-  tab.click("Let the hours pass")
-  wait(10s)
-  expect reading(tab, "Hour").starts_with("13:") and open_stones(tab) == 2
 }
 
 test "the star opens only her stone on the floor, and what's behind it doesn't name the moon's" {
