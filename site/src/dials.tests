@@ -38,6 +38,16 @@ test "keys and buttons turn the dials, round past their ends" {
   expect reading(tab, "Hour") == "0:01, about Matins"
 }
 
+test "Page Up and Page Down leap, and an arrow with Control is left to the browser" {
+  tab = enter()
+  tab.press_in("Day", "pageup")
+  expect reading(tab, "Day") == "17 April, spring"
+  tab.press_in("Hour", "pagedown")
+  expect reading(tab, "Hour") == "11:50, about Sext"
+  tab.press_in("Hour", "ctrl+right")
+  expect reading(tab, "Hour") == "11:50, about Sext"
+}
+
 test "half an hour later the bird has moved east, and at midnight it's gone" {
   tab = enter()
   later = point(11.24, -0.97, 0.0)

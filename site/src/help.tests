@@ -11,6 +11,15 @@ test "the shortcuts that the guide lists turn the dials" {
   expect tab.is_visible("Four minutes later")
 }
 
+test "a shortcut that turns the hour past midnight leaves the day alone" {
+  tab = enter()
+  set_dials(tab, "25 March", "23:58")
+  for (key, clock) in [("l", "0:02"), ("j", "23:58")] {
+    tab.press(key)
+    expect is_stopped_at(tab, clock) and reading(tab, "Day") == "25 March, Lady Day"
+  }
+}
+
 // What a key can change, apart from where she is.
 fn controls(tab: BrowserTab) -> (Text, Text, Text?, List<Text>, Int) {
   (

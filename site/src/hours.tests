@@ -93,6 +93,13 @@ test "the hours pass into the next day, until a dial is touched" {
   expect reading(tab, "Hour") == "0:21, about Matins"
 }
 
+test "the hours pass into the next year" {
+  tab = enter()
+  pass_from(tab, "31 December", "23:59")
+  wait(40ms)
+  expect reading(tab, "Day") == "1 January, winter" and reading(tab, "Hour") == "0:09, about Matins"
+}
+
 test "a hand on the dial stops lingering hours, and they linger on when they're started again" {
   set_time_limit(120s)
   tab = enter()

@@ -15,3 +15,10 @@ test "the letter holds only what's been found, and beginning again asks first" {
   expect open_stones(tab) == 0 and verse(tab).contains("red bird")
   expect stored_save(tab) != save(0)
 }
+
+test "with six stones open, one part of the letter is still behind stone" {
+  tab = with_stones_open(6)
+  tab.click("Letter")
+  expect tab.count(css(".letter li")) == 6
+  expect tab.texts(css(".letter .ending")) == ["1 part is still behind stone."]
+}

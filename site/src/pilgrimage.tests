@@ -1,7 +1,7 @@
 import test_tabs { BrowserTab, css, role, wait }
 import ./helpers {
-  at_the_second_step, caption, enter, her_pose, open_stones, reading, save, set_dials, store_save,
-  stored_save, verse, walk_to, with_stones_open,
+  at_the_second_step, caption, enter, her_pose, is_stopped_at, open_stones, reading, save,
+  set_dials, store_save, stored_save, take_all_nudges, verse, walk_to, with_stones_open,
 }
 import ./rules/inscriptions
 
@@ -51,6 +51,45 @@ test "the light has to rest for about a second and a half" {
   expect open_stones(tab) == 0
   wait(150ms)
   expect open_stones(tab) == 1
+}
+
+test "a turn of the dial that leaves the light on the stone doesn't restart the wait" {
+  set_time_limit(120s)
+  tab = at_the_second_step()
+  set_dials(tab, "25 March", "14:50")
+  wait(1s)
+  tab.click("Two minutes later")
+  wait(400ms)
+  expect open_stones(tab) == 0
+  wait(150ms)
+  expect open_stones(tab) == 1
+}
+
+test "the stone opens at 1.47 seconds, and its discovery shows 1.54 seconds later" {
+  set_time_limit(120s)
+  tab = at_the_second_step()
+  set_dials(tab, "25 March", "14:55")
+  wait(1465ms)
+  expect open_stones(tab) == 0
+  wait(10ms)
+  expect open_stones(tab) == 1
+  wait(1530ms)
+  expect caption(tab) == "The stone slides open." and not tab.is_visible("Walk on")
+  wait(10ms)
+  expect caption(tab) == "The stone slides open." and tab.is_visible("Walk on")
+}
+
+test "beginning again while a stone slides leaves none open, and no discovery" {
+  set_time_limit(120s)
+  tab = at_the_second_step()
+  set_dials(tab, "25 March", "14:55")
+  wait(1700ms)
+  expect caption(tab) == "The stone slides open."
+  for button in ["Letter", "Begin again", "Close the stones"] { tab.click(button) }
+  tab.press_in("Hour", "home")
+  expect is_stopped_at(tab, "0:00") and caption(tab) == "The sun is down, and the red bird sleeps."
+  always(() => tab.count(css(".discovery")) == 0, () => wait(4s))
+  expect open_stones(tab) == 0
 }
 
 test "two tabs that witness the same alignment open one stone between them" {
@@ -120,6 +159,20 @@ test "an old save opens with its own stones, and asks the next riddle" {
   ] {
     expect tab.count(css(".stone.open[aria-label='Walk to {stone}']")) == 1
   }
+}
+
+test "a reload keeps the open stones, and forgets the dials, her place and her nudges" {
+  set_time_limit(120s)
+  tab = with_stones_open(3)
+  arrival = her_pose(tab)
+  take_all_nudges(tab)
+  set_dials(tab, "13 January", "9:50")
+  walk_to(tab, "the arrow on a pillar")
+  expect her_pose(tab) != arrival and tab.attribute(css(".chalk"), "d") != ""
+  tab.reload()
+  expect open_stones(tab) == 3 and her_pose(tab) == arrival
+  expect reading(tab, "Day") == "7 April, spring" and is_stopped_at(tab, "12:20")
+  expect tab.attribute(css(".chalk"), "d") == "" and tab.is_visible("Chalk its path for me")
 }
 
 test "a save that makes no sense starts from the first riddle" {

@@ -36,6 +36,14 @@ test "a stone on the plan walks her to it, and a second order replaces the first
   expect her_spot(tab) == spot(8.0, -1.0)
 }
 
+test "Space on a stone walks her to the same spot as a click" {
+  (stone, is_by_key) = ("Walk to the cross on the altar", each(true, false))
+  tab = enter()
+  if is_by_key { tab.press_in(stone, "space") } else { tab.click(stone) }
+  wait(4s)
+  expect her_spot(tab) == spot(14.0, 0.0)
+}
+
 // With the moon on the west wall, and how many pixels make a meter of the plan.
 fn under_the_moon() -> (BrowserTab, F64) {
   tab = enter()

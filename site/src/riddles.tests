@@ -1,5 +1,5 @@
-import test_tabs
-import ./helpers { caption, enter, set_dials, store_save }
+import test_tabs { css }
+import ./helpers { caption, enter, set_dials, store_save, verse, with_stones_open }
 
 with test_tabs
 
@@ -15,4 +15,14 @@ test "the caption says what has become of the figure" {
   store_save(tab, 1)
   set_dials(tab, "24 June", "12:00")
   expect caption(tab) == "Ivy covers the blue fish."
+}
+
+test "with all seven stones open, there's no caption or advice, and the letter is on offer" {
+  tab = with_stones_open(6)
+  expect tab.count(css(".caption, .advice")) == 2
+  store_save(tab, 7)
+  expect tab.count(css(".caption, .advice")) == 0
+  expect verse(tab).starts_with("Seven stones stand open.")
+  tab.click("Read the letter, or begin again")
+  expect tab.count(css(".letter li")) == 7
 }
