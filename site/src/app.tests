@@ -102,7 +102,7 @@ test "every dialog opens at its heading, however low the window is" {
   expect shows_in_dialog(tab, ".discovery h2:first-of-type")
   tab.press("escape")
   store_save(tab, 7)
-  for (button, heading) in [("Letter", ".letter h2"), ("Help", ".help h2")] {
+  for (button, heading) in [("Letter", ".letter h2"), ("Help", ".guide h2")] {
     tab.click(button)
     expect shows_in_dialog(tab, heading)
     tab.press("escape")

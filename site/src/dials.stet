@@ -160,7 +160,7 @@ view Dial(
     if @is_held { on.turn(scale.setting_under(event)) }
   }
 
-  fn press(event: KeyEvent) {
+  fn turn_by_key(event: KeyEvent) {
     if event.ctrl or event.alt or event.meta { return }
     step = if event.shift { scale.leap } else { scale.step }
     match event.key {
@@ -194,7 +194,7 @@ view Dial(
       on.pointermove={if @is_held { on.turn(scale.setting_under(event)) }}
       on.pointerup={@is_held = false}
       on.pointercancel={@is_held = false}
-      on.keydown={press(event)}
+      on.keydown={turn_by_key(event)}
     >
       <circle class="face" r="96"/>
       <circle class="track" r={track_radius}/>

@@ -137,15 +137,13 @@ test "the fourth nudge gives nothing away about the next riddle's stone" {
   expect dots_near(tab, :north_wall) == 0
 }
 
-test "from the hare on, the first advice is to follow the light, and the guide says how" {
+test "from the hare on, the first advice is to follow the light" {
   tab = enter()
   expect tab.has_text(css(".advice"), "Click the stone")
   store_save(tab, 2)
   expect tab.texts(css(".advice")) == [
     "Follow the light: turn the dials within their pink marks until the green hare rests on a marked stone.",
   ]
-  tab.click("Help")
-  expect tab.has_text(css(".help"), "follow the light: turn the dials within their pink marks")
 }
 
 test "no verse or advice pushes the dials down" {

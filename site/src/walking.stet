@@ -45,7 +45,7 @@ pub fn is_walking_key(event: KeyEvent) -> Bool {
   move_for(event.code) is not none and not (event.ctrl or event.alt or event.meta)
 }
 
-pub fn press(event: KeyEvent) {
+pub fn hold_key(event: KeyEvent) {
   require is_walking_key(event)
 
   @held.add(event.code)
@@ -53,7 +53,7 @@ pub fn press(event: KeyEvent) {
   event.prevent_default()
 }
 
-pub fn release(event: KeyEvent) { @held.swap_remove(event.code) }
+pub fn release_key(event: KeyEvent) { @held.swap_remove(event.code) }
 pub fn release_all() { @held = Set<Text>() }
 
 // A key that's let go in another window, or in the browser's menu, is never reported.

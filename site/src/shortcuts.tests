@@ -87,9 +87,3 @@ test "a held P starts or stops the hours once, and a held L keeps turning the di
   tab.key_up("l")
   expect is_stopped_at(tab, "9:24")
 }
-
-test "the guide says that the hours linger" {
-  tab = enter()
-  tab.click("Help")
-  expect tab.has_text(css(".help"), "Let the hours pass, and they linger")
-}

@@ -1,39 +1,13 @@
-// The keyboard's shortcuts, and the page that explains everything.
+// The visitor's guide, which explains how to play.
 import widgets/dialog
-import widgets/shortcuts { Command }
 import ./attention
-import ./hours
-import ./letter
-
-type Action = add_minutes(Int) | add_days(Int) | pass_hours | open_letter | open_help
-
-const commands: List<Command<Action>> = [
-  Command { id: :add_minutes(-4), label: "Four minutes earlier", keys: "j" },
-  Command { id: :add_minutes(4), label: "Four minutes later", keys: "l" },
-  Command { id: :add_days(-1), label: "The day before", keys: "k" },
-  Command { id: :add_days(1), label: "The day after", keys: "i" },
-  Command { id: :pass_hours, label: "Let the hours pass, or stop them", keys: "p" },
-  Command { id: :open_letter, label: "Read the builder’s letter", keys: "b" },
-  Command { id: :open_help, label: "Show this page", keys: "?" },
-]
-
-var listener = shortcuts.Listener()
+import ./shortcuts { Shortcuts }
 
 pub fn open() { attention.hold_up(:guide) }
 
-pub fn press(event: KeyEvent) {
-  match @listener.press(event, commands) else return {
-    :add_minutes(count) => hours.set_minute(hours.time.minute + count)
-    :add_days(count) => hours.set_day(hours.time.day + count)
-    :pass_hours => if not event.repeat { hours.toggle_passing() }
-    :open_letter => letter.open()
-    :open_help => open()
-  }
-}
-
-pub view Help() {
+pub view Guide() {
   if attention.reading != some(:guide) { return }
-  <dialog.Dialog class="help" aria-label="A visitor’s guide" on.close={attention.put_down()}>
+  <dialog.Dialog class="guide" aria-label="A visitor’s guide" on.close={attention.put_down()}>
     <h2 tabindex="-1" autofocus>"A visitor’s guide"</h2>
     <p>
       "The builder hid a letter behind seven stones. Each opens when a figure from his windows "
@@ -59,7 +33,7 @@ pub view Help() {
       "Let the hours pass, and they linger as the figure that you’re seeking nears its stone. "
       "Until you’ve been told which stone that is, they linger at every marked one."
     </p>
-    <shortcuts.Sheet commands={commands}/>
+    <Shortcuts/>
     <button class="primary" on.click={attention.put_down()}>"Back to the chapel"</button>
   </dialog.Dialog>
 }
