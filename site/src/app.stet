@@ -4,6 +4,7 @@ import widgets/tooltips
 import ./dials { Dials }
 import ./guide { Guide }
 import ./letter { Letter }
+import ./letting_go
 import ./nave { Nave }
 import ./pilgrimage
 import ./plan { Plan }
@@ -36,8 +37,7 @@ fn route_key(event: KeyEvent) {
   // Still, no press both moves her and runs a shortcut.
   claim walking.hold_key never called or shortcuts.run never called
 
-  // While Command is down, a Mac doesn't report that any other key is let go.
-  if event.meta { walking.release_all() }
+  letting_go.release_keys_under_command(event)
 
   // Walking wins, since every shortcut has a control of its own.
   if walking.is_walking_key(event) { walking.hold_key(event) } else { shortcuts.run(event) }

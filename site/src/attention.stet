@@ -1,5 +1,4 @@
 // Whether she can see the chapel, or has turned to something else.
-import ./walking
 
 // What she can hold up in front of it.
 pub type Paper = letter | guide
@@ -9,11 +8,7 @@ var is_page_visible = Window.is_visible()
 
 pub live is_on_chapel = @is_page_visible and @reading is none
 
-pub fn hold_up(paper: Paper) {
-  walking.halt()
-  @reading = paper
-}
-
+pub fn hold_up(paper: Paper) { @reading = paper }
 pub fn put_down() { @reading = none }
 
 task follow_visibility {

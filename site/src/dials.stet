@@ -1,8 +1,8 @@
 // The two dials. Each starts at the bottom and runs clockwise, so noon and summer are at the top.
 import icons { Icon }
 import math { tau }
-import ./attention
 import ./hours
+import ./letting_go { DragEnder }
 import ./pilgrimage
 import ./rules/calendar { Bell, Feast, Month, days_in_year, minutes_in_day }
 import ./rules/clues { Clue, Span }
@@ -146,13 +146,6 @@ view Dial(
 ) {
   var is_held = false
 
-  // A drag that's let go on another page is never reported.
-  task end_drag {
-    restart on attention.is_on_chapel
-
-    @is_held = false
-  }
-
   fn grab(event: PointerEvent) {
     // The middle has no direction to speak of, so a press there would throw the dial anywhere.
     from_middle = (event.x - event.width / 2.0).hypot(event.y - event.height / 2.0)
@@ -204,6 +197,7 @@ view Dial(
       <text class="note" y="16">{note}</text>
       <circle class="knob" cx={knob.x} cy={knob.y} r="11"/>
     </svg>
+    <DragEnder on.end={@is_held = false}/>
     <button
       class="icon ghost small"
       aria-label={scale.back}

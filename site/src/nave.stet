@@ -1,7 +1,7 @@
 // The view into the chapel, and what the pointer does there.
 import browser
 import extra/gestures
-import ./attention
+import ./letting_go { DragEnder }
 import ./paint/camera { Camera }
 import ./painting
 import ./rules/chapel { Hit }
@@ -20,13 +20,6 @@ pub view Nave() {
     @pointed_at = none
   }
 
-  // A drag that's let go on another page is never reported.
-  task end_drag {
-    restart on attention.is_on_chapel
-
-    @pointers = gestures.Pointers.new()
-  }
-
   <canvas
     class="chapel"
     class.on-stone={@pointed_at is not none}
@@ -43,6 +36,7 @@ pub view Nave() {
     on.pointerup={if @pointers.lift(event) { walk_toward(event) }}
     on.pointercancel={@pointers.cancel(event)}
   ></canvas>
+  <DragEnder on.end={@pointers = gestures.Pointers.new()}/>
   <canvas class="dust" aria-hidden="true" on.mount={await painting.stir_dust(element)}></canvas>
   if @pointed_at is some(stone) { <p class="pointed-at">"Walk to {stone.title()}"</p> }
 }

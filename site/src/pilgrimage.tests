@@ -181,22 +181,6 @@ test "a save that makes no sense starts from the first riddle" {
   expect open_stones(tab) == 0 and verse(tab).contains("red bird")
 }
 
-test "a drag that a discovery interrupts is over afterward" {
-  set_time_limit(120s)
-  (target, x, y) = each(("Hour", 59.5, -62.1), ("Inside the chapel", 50.0, 50.0))
-  tab = at_the_second_step()
-  set_dials(tab, "25 March", "14:55")
-  tab.point_at(target, x, y)
-  tab.pointer_down()
-  wait(4s)
-  tab.pointer_up()
-  tab.click("Walk on")
-  pose = her_pose(tab)
-  tab.point_at(target, 80.0, 10.0)
-  expect reading(tab, "Hour") == "14:55, about Nones"
-  expect her_pose(tab) == pose
-}
-
 test "the hare on her stone a day early opens nothing, and on Lady Day she opens it" {
   set_time_limit(120s)
   tab = with_stones_open(2)

@@ -33,7 +33,7 @@ pub fn go_to_stone(stone: Stone) { @walk = route.to_stone(@visitor.at, stone) }
 
 pub fn halt() {
   @walk = none
-  release_all()
+  release_keys()
 }
 
 pub fn look(left: F64, up: F64) {
@@ -54,23 +54,7 @@ pub fn hold_key(event: KeyEvent) {
 }
 
 pub fn release_key(event: KeyEvent) { @held.swap_remove(event.code) }
-pub fn release_all() { @held = Set<Text>() }
-
-// A key that's let go in another window, or in the browser's menu, is never reported.
-task release_unheard_keys {
-  loop {
-    await Window.wait_for(["blur", "contextmenu"])
-    release_all()
-  }
-}
-
-// The browser can freeze the page when she leaves it, with no blur, and bring it back as it was.
-task halt_on_leaving {
-  loop {
-    await Window.wait_for(["pagehide"])
-    halt()
-  }
-}
+pub fn release_keys() { @held = Set<Text>() }
 
 task move {
   run while @walk is not none or @held.size > 0

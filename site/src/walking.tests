@@ -36,62 +36,6 @@ test "a held key goes on moving her, whichever other key is pressed and let go" 
   }
 }
 
-// A key that's let go during any of these may never be reported.
-type Interruption = another_tab | letter | guide | context_menu | command_key
-
-fn interrupt(tab: BrowserTab, interruption: Interruption) {
-  match interruption {
-    :another_tab => {
-      tab.hide()
-      tab.show()
-    }
-    :letter => {
-      tab.press("b")
-      tab.press("escape")
-    }
-    :guide => {
-      tab.press("?")
-      tab.press("escape")
-    }
-    :context_menu => tab.right_click("Inside the chapel")
-    :command_key => tab.press("meta")
-  }
-}
-
-test "whatever might hide a key's release stops her, until a key goes down again" {
-  set_time_limit(5m)
-  interruption = each(Interruption.all)
-  tab = enter()
-  for key in ["w", "s", "a", "d", "up", "down", "left", "right"] {
-    before = her_pose(tab)
-    tab.key_down(key)
-    settle()
-    stopped = her_pose(tab)
-    expect stopped != before
-    interrupt(tab, interruption)
-    settle()
-    expect her_pose(tab) == stopped
-    tab.key_up(key)
-  }
-}
-
-// The test never lets the pointer up, as if the page hadn't heard that.
-test "a drag goes on until she turns to another tab, the letter or the guide" {
-  set_time_limit(120s)
-  (target, x, y) = each(("Hour", -86.0, 0.0), ("Inside the chapel", 200.0, 200.0))
-  interruption = each(Interruption.another_tab, :letter, :guide)
-  tab = enter()
-  tab.point_at(target, x, y)
-  tab.pointer_down()
-  grabbed = (reading(tab, "Hour"), her_pose(tab))
-  tab.point_at(target, x + 30.0, y - 60.0)
-  dragged = (reading(tab, "Hour"), her_pose(tab))
-  expect dragged != grabbed
-  interrupt(tab, interruption)
-  tab.point_at(target, x + 30.0, y + 60.0)
-  expect (reading(tab, "Hour"), her_pose(tab)) == dragged
-}
-
 type SecondThought = key | drag | guide
 
 test "a key, a drag or the guide cuts a walk short" {
@@ -118,15 +62,6 @@ test "a key, a drag or the guide cuts a walk short" {
 
   wait(3s)
   expect her_spot(tab) == stopped
-}
-
-test "a walk that she asked for goes on when she's back from another tab" {
-  tab = enter()
-  tab.click("Walk to the ring on the third step")
-  tab.hide()
-  tab.show()
-  wait(3s)
-  expect (her_spot(tab) - Stone.third_step.center.xy()).length() < 3.0
 }
 
 // A whole second's stride would take her from y = 0.5 to the free floor behind the pillar.
