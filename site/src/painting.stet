@@ -48,16 +48,17 @@ pub fn stir_dust(canvas: HTMLCanvasElement) {
 
 fn current_scene(size: Spot) -> Scene {
   answered = pilgrimage.chain.answered()
+  progress = if pilgrimage.stage is :watching { pilgrimage.share } else { 0.0 }
+  slid = if pilgrimage.stage is :sliding { pilgrimage.share } else { 1.0 }
   Scene {
     camera: Camera(walking.visitor, size),
     time: hours.time,
     chalk: nudges.chalk,
     niches: answered.map(riddle => {
-      openness = if answered.last() == riddle { pilgrimage.slid } else { 1.0 }
+      openness = if answered.last() == riddle { slid } else { 1.0 }
       Niche { stone: riddle.stone, openness }
     }),
-    vigil: pilgrimage.chain.current()
-      .map(riddle => Vigil { stone: riddle.stone, progress: pilgrimage.vigil }),
+    vigil: pilgrimage.chain.current().map(riddle => Vigil { stone: riddle.stone, progress }),
   }
 }
 

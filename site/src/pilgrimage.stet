@@ -10,39 +10,43 @@ import ./walking
 // Everyone's first chain is the same, and was picked for visiting all parts of the chapel.
 const first_seed = 842
 
+// The light has to rest for about a second and a half, so that spinning a dial can't open a stone
+// by luck. The stone then slides, and lies open for a moment before its discovery covers it.
+const watching_time = 1470ms
+const sliding_time = 1040ms
+const lying_open_time = 500ms
+
 data Progress { seed: Int, solved: Count = 0 }
 Progress is Json
 
 live saved = storage.slot("progress", Progress { seed: first_seed })
 pub live chain = Quest(@saved.value.seed, @saved.value.solved)
 
-// These run from 0 to 1: how long she has watched an alignment, and how far the newest stone has
-// slid open.
-var watched = 0.0
-pub var slid = 1.0
+// Each stone goes through these in order, though she can look away and be seeking again.
+pub type Stage = seeking | watching | sliding | reading(Find)
 
-// The stone that she has just opened, while she reads what's behind it. That's looked up in the
-// chain, since another tab may close the stone again.
+// How far she has got with watching, or the stone with sliding, from 0 to 1.
+pub var share = 0.0
+
+// The stone that has slid open, until she puts its discovery away.
 var unread: Stone? = none
-pub live discovery: Find? = if @unread is some(stone) { @chain.behind(stone) } else { none }
 
-pub live is_busy = unveil.running or @discovery is not none
+// A discovery is looked up in the chain, since another tab may close its stone again.
+pub live stage: Stage = if slide.running {
+  :sliding
+} else if @unread is some(stone) and @chain.behind(stone) is some(find) {
+  :reading(find)
+} else if attention.is_on_chapel and @chain.is_witnessed(hours.time, walking.visitor) {
+  :watching
+} else {
+  :seeking
+}
 
-pub live is_witnessing =
-  attention.is_on_chapel and not @is_busy and @chain.is_witnessed(hours.time, walking.visitor)
-
-pub live vigil = if @is_witnessing { @watched } else { 0.0 }
-
-// The light has to rest for a moment, so that spinning a dial can't open a stone by luck.
-task keep_vigil {
-  run while @is_witnessing
+task watch {
+  run while @stage is :watching
   restart on @saved.value
 
-  for tick in 0..=20 {
-    @watched = F64(tick) / 20.0
-    await sleep(70ms)
-  }
-
+  await fill_share(watching_time, 70ms)
   open_stone()
 }
 
@@ -59,28 +63,32 @@ fn open_stone() {
     true
   })
 
-  if has_opened { unveil(stone) }
+  if has_opened { slide(stone) }
 }
 
-action unveil(stone: Stone) {
+action slide(stone: Stone) {
   restart if running
 
   @unread = none
-  for tick in 0..=25 {
-    @slid = F64(tick) / 25.0
-    await sleep(40ms)
-  }
-
-  await sleep(500ms)
+  await fill_share(sliding_time, 40ms)
+  await sleep(lying_open_time)
   walking.halt()
   @unread = stone
+}
+
+// Takes `share` from 0 to 1 in even steps, and rests for a tick on each.
+fn fill_share(time: Duration, tick: Duration) {
+  last = time / tick - 1
+  for step in 0..=last {
+    @share = F64(step) / F64(last)
+    await sleep(tick)
+  }
 }
 
 pub fn put_discovery_away() { @unread = none }
 
 pub fn begin_again() {
-  unveil.stop()
-  @slid = 1.0
+  slide.stop()
   @unread = none
   @saved.set(Progress { seed: Random.below(1_000_000_000) })
 }

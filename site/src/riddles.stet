@@ -49,12 +49,12 @@ pub view Caption() {
   words = guidance.whereabouts(riddle, nudges.given, hours.time, walking.visitor)
 
   <p class="caption" aria-live={if hours.is_passing { "off" } else { "polite" }}>
-    if pilgrimage.is_busy { "The stone slides open." } else { {words} }
+    if pilgrimage.stage is :sliding | :reading(_) { "The stone slides open." } else { {words} }
   </p>
 }
 
 pub view Discovery() {
-  Find { answered, next } = pilgrimage.discovery else return
+  :reading(Find { answered, next }) = pilgrimage.stage else return
 
   <dialog.Dialog
     class="discovery"
