@@ -1,5 +1,6 @@
-import ./dates { time_of }
+import ./dates { date_of, time_of }
 import ./quest { Quest }
+import ./survey { all_riddles }
 import ./visitor { on_arrival }
 
 fn first_chains_riddle(solved: quest.Count) -> Riddle {
@@ -57,5 +58,24 @@ test "all year, the caption names just the stone that's lit, and calls her only 
     expect not words.contains("mark")
     expect words.ends_with("is wrong.") == (lit is not none and not riddle.is_answered_at(time))
     expect (words.contains("look") or words.contains("watching")) == riddle.is_answered_at(time)
+  }
+}
+
+test "every riddle's nudges give its own day and hour" {
+  posed = each(all_riddles())
+  (date, minute) = (date_of(posed.time.day), posed.time.minute)
+  expect advice(posed, some(:day)) == "The builder’s day is {date}."
+  expect advice(posed, some(:hour))
+    == "The builder’s day is {date}, at {minute / 60}:{(minute % 60).zero_pad(2)}."
+}
+
+test "no advice names a stone but the fourth nudge's, which names the riddle's own" {
+  for posed in all_riddles() {
+    for given in [none] + Nudge.all.map(nudge => some(nudge)) {
+      words = advice(posed, given)
+      named: List<Stone> = if given == some(:stone) { [posed.stone] } else { [] }
+      expect Stone.all.filter(stone => words.contains(stone.title())) == named
+      expect not words.contains("ringed")
+    }
   }
 }

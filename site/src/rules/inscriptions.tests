@@ -1,20 +1,14 @@
 import ./alignment { Alignment }
-import ./calendar { Day, Feast, Month, Season, Time }
-import ./dates { date_of, minute_of, time_of }
-import ./guidance
-import ./light
+import ./calendar { Feast, Month, Season }
+import ./dates { minute_of, time_of }
 import ./quest { Quest }
+import ./reader { clues_in, date_of_feast, fits_day, fits_minute, hour_of, is_later }
 import ./stones { Mark, Stone }
+import ./survey { all_riddles }
 
 fn riddle(figure: Figure, stone: Stone, date: Str, clock: Str) -> Riddle {
   Riddle.checked(Alignment { figure, stone, time: time_of(date, clock) }) else panic("obstructed")
 }
-
-fn all_riddles() -> List<Riddle> {
-  alignment.survey().filter_map(found => Riddle.checked(found))
-}
-
-fn is_later(posed: Riddle) -> Bool { posed.figure is not :bird | :fish }
 
 test "the first verse gives the feast and the hour" {
   first = riddle(:bird, :second_step, "25 March", "14:55")
@@ -67,79 +61,6 @@ expect bell_words(minute_of("9:30")) == "an hour past Terce"
 expect bell_words(minute_of("10:30")) == "an hour before Sext"
 expect bell_words(minute_of("23:45")) == "about Matins"
 
-// What follows reads the words back as a visitor would, with a calendar and bells of her own.
-table season_of(month: Str) -> Str {
-  "March" or "April" or "May"            => "spring"
-  "June" or "July" or "August"           => "summer"
-  "September" or "October" or "November" => "autumn"
-  else                                   => "winter"
-}
-
-table date_of_feast(feast: Str) -> Str? {
-  "Hilarymas"        => "13 January"
-  "Candlemas"        => "2 February"
-  "St David’s Day"   => "1 March"
-  "Lady Day"         => "25 March"
-  "St George’s Day"  => "23 April"
-  "St Dunstan’s Day" => "19 May"
-  "Midsummer Day"    => "24 June"
-  "Lammas"           => "1 August"
-  "St Giles’s Day"   => "1 September"
-  "Michaelmas"       => "29 September"
-  "All Hallows"      => "1 November"
-  "Midwinter Day"    => "21 December"
-  else               => none
-}
-
-table hour_of(bell: Str) -> Int? {
-  "Matins"   => 0
-  "Lauds"    => 3
-  "Prime"    => 6
-  "Terce"    => 9
-  "Sext"     => 12
-  "Nones"    => 15
-  "Vespers"  => 18
-  "Compline" => 21
-  else       => none
-}
-
-data Names { date: Text, month: Text, season: Text }
-
-fn names_of(day: Day) -> Names {
-  date = date_of(day)
-  month = date.cut(' ').1 else panic("a date has a month")
-  Names { date, month, season: season_of(month) }
-}
-
-fn fits_day(words: Str, day: Day) -> Bool {
-  names = names_of(day)
-  words == "In {names.month}"
-    or words == "On a day in {names.season}"
-    or date_of_feast(words.strip_prefix("On ") else "") == names.date
-}
-
-fn fits_minute(words: Str, minute: Minute) -> Bool {
-  (bell, hours_later) = match words.split(' ').list() {
-    ["as", "the", "sun", "climbs"] => return minute < 11 * 60 + 30
-    ["as", "the", "sun", "sinks"] => return minute > 12 * 60 + 30
-    ["with", "the", "sun", "at", "its", "height"] => return 11 * 60 + 30 <= minute <= 12 * 60 + 30
-    ["about", name] => (name, 0)
-    ["an", "hour", "past", name] => (name, 1)
-    ["an", "hour", "before", name] => (name, -1)
-    else => return false
-  }
-
-  hour = hour_of(bell) else return false
-  late_by = (minute - (hour + hours_later) * 60).floor_mod(24 * 60)
-  late_by <= 29 or late_by >= 24 * 60 - 30
-}
-
-fn clues_in(posed: Riddle) -> (Text, Text) {
-  opening = verse(posed)[0]
-  [day, hour, ""] = opening.split(',').list() else panic("a verse opens with two clues")
-  (day, hour.trim())
-}
-
 test "every verse tells the truth about its day and its hour" {
   posed = each(all_riddles())
   (day, hour) = clues_in(posed)
@@ -155,25 +76,6 @@ test "every gloss explains just the feast and the bell that its verse names" {
   if date_of_feast(feast) is some(date) { notes.push("{feast} is {date}.") }
   if hour_of(bell) is some(rung) { notes.push("{bell} is rung at {rung}:00.") }
   expect gloss(posed) == notes.join(" ")
-}
-
-test "every riddle's nudges give its own day and hour" {
-  posed = each(all_riddles())
-  (date, minute) = (names_of(posed.time.day).date, posed.time.minute)
-  expect guidance.advice(posed, some(:day)) == "The builder’s day is {date}."
-  expect guidance.advice(posed, some(:hour))
-    == "The builder’s day is {date}, at {minute / 60}:{(minute % 60).zero_pad(2)}."
-}
-
-test "no advice names a stone but the fourth nudge's, which names the riddle's own" {
-  for posed in all_riddles() {
-    for given in [none] + guidance.Nudge.all.map(nudge => some(nudge)) {
-      words = guidance.advice(posed, given)
-      named: List<Stone> = if given == some(:stone) { [posed.stone] } else { [] }
-      expect Stone.all.filter(stone => words.contains(stone.title())) == named
-      expect not words.contains("ringed")
-    }
-  }
 }
 
 // Moving a stone can make a riddle of a time that none has today.
@@ -204,88 +106,4 @@ test "a clue allows just the days and the minutes that its words do" {
       expect hours.has(minute) == fits_minute(hour_words(hours), minute)
     }
   }
-}
-
-// What follows is a slow model of the search, which goes by a verse's words and follows every ray.
-data Words { day: Text, hour: Text, setting: Text = "" }
-
-fn words_in(posed: Riddle) -> Words {
-  (day, hour) = clues_in(posed)
-  setting = verse(posed)[2].cut_text(" on ").1 else ""
-  Words { day, hour, setting: setting.replace(".", "") }
-}
-
-fn setting_named(stone: Stone) -> Text {
-  endings: List<(Text, Text)> = [
-    ("floor", "the floor"), ("step", "the steps"), ("pillar", "a pillar"), ("wall", "a wall"),
-  ]
-  endings.first_where(((ending, _)) => stone.title().ends_with(ending))?.1 else ""
-}
-
-// The stone of each moment in the year that fits.
-fn moments_that_fit(figure: Figure, words: Words) -> List<Stone> {
-  minutes =
-    List.filled_by(24 * 60, minute => minute).filter(minute => fits_minute(words.hour, minute))
-  var found = List<Stone>()
-  for day in 0..365 {
-    if not fits_day(words.day, day) { continue }
-    for minute in minutes {
-      :lands(hit) = light.fate(figure, Time { day, minute }) else continue
-      stone = stones.struck_by(hit) else continue
-      if words.setting == "" or words.setting == setting_named(stone) { found.push(stone) }
-    }
-  }
-
-  found
-}
-
-fn stones_that_fit(figure: Figure, words: Words) -> List<Stone> {
-  found = moments_that_fit(figure, words)
-  Stone.all.filter(stone => found.has(stone))
-}
-
-test "from the hare on, every verse has exactly one answer in the whole year" {
-  set_time_limit(120s)
-  posed = each(all_riddles().filter(is_later))
-  expect stones_that_fit(posed.figure, words_in(posed)) == [posed.stone]
-}
-
-test "from the hare on, every verse tells just as much as it takes, in order" {
-  set_time_limit(120s)
-  posed = each(all_riddles().filter(is_later))
-  (names, minute) = (names_of(posed.time.day), posed.time.minute)
-  feast = Feast.all.first_where(feast => date_of_feast(feast.title) == names.date)
-    else panic("it's a feast")
-  (on_feast, in_month) = ("On {feast.title}", "In {names.month}")
-  by_sun = ["as the sun climbs", "with the sun at its height", "as the sun sinks"].first_where(
-    words => fits_minute(words, minute)
-  ) else panic("the sun does one of them")
-  var words = match posed.figure {
-    :hare => Words { day: on_feast, hour: by_sun }
-    :key => Words { day: in_month, hour: bell_words(minute) }
-    :crown => Words { day: in_month, hour: by_sun }
-    :star => Words { day: "On a day in {names.season}", hour: bell_words(minute) }
-    else => Words { day: "On a day in {names.season}", hour: by_sun }
-  }
-
-  for step in 1..=4 {
-    if stones_that_fit(posed.figure, words).size == 1 { break }
-    match step {
-      1 => words.hour = bell_words(minute)
-      2 => words.setting = setting_named(posed.stone)
-      3 => if words.day != on_feast { words.day = in_month }
-      else => words.day = on_feast
-    }
-  }
-
-  expect words_in(posed) == words
-}
-
-test "with less told, more stones fit" {
-  set_time_limit(120s)
-  expect stones_that_fit(:crown, Words { day: "In September", hour: "as the sun climbs" }).size == 6
-  summer_evening = Words { day: "On a day in summer", hour: "an hour before Vespers" }
-  expect stones_that_fit(:star, summer_evening).size == 4
-  candlemas = moments_that_fit(:hare, Words { day: "On Candlemas", hour: "an hour past Sext" })
-  expect candlemas.filter(stone => stone != :west_pillar) == [:tomb]
 }

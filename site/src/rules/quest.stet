@@ -8,12 +8,13 @@ import ./polygon
 import ./space { spot }
 import ./stones { Stone }
 import ./sun
+import ./survey
 import ./visitor { Visitor }
 
 pub const riddle_count = 7
 pub type Count = Int where 0 <= it <= riddle_count
 
-const alignments: List<Alignment> = alignment.survey()
+const alignments: List<Alignment> = survey.all_alignments()
 
 pub type Quest { riddles: List<Riddle>, pub readonly solved: Count }
   claim @riddles.size == riddle_count

@@ -1,36 +1,8 @@
 import ./chapel
 import ./dates { time_of }
-import ./polygon
 import ./space { Spot, spot }
-
-fn riddle_for(figure: Figure, stone: Stone, feast: Feast) -> Riddle? {
-  Riddle.checked(try alignment_on(feast, figure, stone))
-}
-
-fn all_riddles() -> List<Riddle> { survey().filter_map(found => Riddle.checked(found)) }
-
-test "the bird lands on the second step on the afternoon of Lady Day" {
-  expect riddle_for(:bird, :second_step, :lady_day)?.time == time_of("25 March", "14:55")
-  expect riddle_for(:bird, :second_step, :midsummer) is none
-  expect stone_under(:bird, time_of("25 March", "14:30")) is none
-}
-
-test "the same sun makes a riddle in April, but not behind September's ivy" {
-  expect riddle_for(:fish, :floor_southwest, :george) is not none
-  expect riddle_for(:fish, :floor_southwest, :giles) is none
-}
-
-test "the bird on the altar makes no riddle, since the altar's top catches some of her" {
-  expect alignment_on(:david, :bird, :altar) is not none
-  expect riddle_for(:bird, :altar, :david) is none
-}
-
-test "every figure, and every stone but the altar's, is in some riddle" {
-  riddles = all_riddles()
-  expect Figure.all.filter(figure => not riddles.any(riddle => riddle.figure == figure)) == []
-  expect Stone.all.filter(stone => not riddles.any(riddle => riddle.stone == stone)) == [:altar]
-  expect riddles.size == 38
-}
+import ./sun
+import ./survey { all_riddles }
 
 test "in every riddle, single rays from all over the figure get through" {
   set_time_limit(120s)
@@ -57,21 +29,6 @@ test "a figure whose heart is on the stone is still obstructed if a pillar or a 
   )
   expect stone_under(figure, time) == stone
   expect not is_unobstructed(figure, stone, time)
-}
-
-test "every riddle's alignment lasts long enough that the dial's steps can't skip it" {
-  for riddle in all_riddles() {
-    for minute in riddle.time.minute - 2..=riddle.time.minute + 2 {
-      expect stone_under(riddle.figure, Time { ..riddle.time, minute }) == riddle.stone
-    }
-
-    // The hour dial's step is two minutes, so two in a row have to fit.
-    expect riddle.is_answered_at(riddle.time)
-    expect [-1, 1].any(shift => riddle.is_answered_at(Time {
-      ..riddle.time,
-      minute: riddle.time.minute + shift,
-    }))
-  }
 }
 
 // Whether a leaf or any stonework stops one ray before it's level with the stone. Only a stone in
@@ -106,20 +63,4 @@ test "on any day, the check refuses an alignment if a single ray of the figure i
   }
 
   expect passed > 100 and stopped > 100
-}
-
-// The minutes are five apart, and start one later each day.
-test "whenever a figure is on a stone, the search for rivals tries that minute" {
-  set_time_limit(120s)
-  figure = each(Figure.all[2..])
-  var on_stones = 0
-  for day in 0..365 {
-    for minute in day % 5..1440 by 5 {
-      stone = stone_under(figure, Time { day, minute }) else continue
-      on_stones += 1
-      expect minutes_aimed_at(figure, stone, day).has(minute)
-    }
-  }
-
-  expect on_stones > 300
 }
