@@ -5,7 +5,7 @@ import ./hours
 import ./letting_go { DragEnder }
 import ./pilgrimage
 import ./rules/calendar { Bell, Feast, Month, days_in_year, minutes_in_day }
-import ./rules/clues { Clue, Span }
+import ./rules/clues { Span }
 import ./rules/inscriptions
 import ./rules/ivy
 import ./rules/space { Spot, heading }
@@ -20,11 +20,8 @@ table Scale | label: Str | count: Int     | step: Int | leap: Int | back: Str   
 const track_radius = 86.0
 const letter_radius = 68.0
 
-// What the verse allows. In a lesson any time will do, so there's nothing to mark.
-live clue: Clue? = match pilgrimage.chain.current() {
-  some(riddle) if not clues.is_lesson(riddle.figure) => riddle.clue
-  else => none
-}
+// The dials mark the days and the hours that this allows.
+live clue = pilgrimage.chain.current()?.binding_clue()
 
 fn Scale.position(self, setting: Int, radius: F64, shift: F64 = 0.0) -> Spot {
   heading(tau * ((F64(setting) + shift) / F64(@count) + 0.25)) * radius

@@ -38,7 +38,7 @@ fn ask_for(nudge: Nudge, press: PointerEvent) {
 }
 
 pub view Nudges(riddle: Riddle) {
-  live next = guidance.nudge_after(riddle.figure, @given)
+  live next = guidance.nudge_after(riddle, @given)
 
   <p class="advice" role="status">{guidance.advice(riddle, @given)}</p>
   <button

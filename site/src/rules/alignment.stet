@@ -40,9 +40,25 @@ pub fn Riddle.checked(alignment: Alignment) -> Riddle? {
   Riddle { figure, stone, time, clue: try clue_for(figure, stone, time) }
 }
 
-// Whether the figure is on its stone at a moment that fits. In a lesson, any moment does.
+// The bird and the fish teach the game. Their riddles differ from the rest in the two ways that
+// follow, and other files go by those.
+fn is_lesson(figure: Figure) -> Bool { figure is :bird | :fish }
+
+// A lesson's verse names its stone. From the hare on, she has to find it.
+pub fn Riddle.stone_in_verse(self) -> Stone? {
+  if is_lesson(@figure) { @stone } else { none }
+}
+
+// What a moment has to fit. In a lesson any moment will do, and the clue only words the verse.
+pub fn Riddle.binding_clue(self) -> Clue? {
+  if is_lesson(@figure) { none } else { @clue }
+}
+
+// Whether the figure is on its stone at a moment that fits.
 pub fn Riddle.is_answered_at(self, time: Time) -> Bool {
-  stone_under(@figure, time) == @stone and (clues.is_lesson(@figure) or @clue.allows(@stone, time))
+  if stone_under(@figure, time) != @stone { return false }
+  clue = @binding_clue() else return true
+  clue.allows(@stone, time)
 }
 
 // The loosest clue that leaves no doubt about the stone.
@@ -54,7 +70,7 @@ fn clue_for(figure: Figure, stone: Stone, time: Time) -> Clue? {
 
   feast = try calendar.feast_on(time.day)
   loosest = clues.least(figure, feast, time.minute)
-  if clues.is_lesson(figure) { return loosest }
+  if is_lesson(figure) { return loosest }
   clues.ever_closer(loosest, stone, feast, time.minute)
     .first_where(clue => not has_rival(figure, stone, clue))
 }

@@ -84,9 +84,6 @@ pub fn Clue.miss(self, stone: Stone, time: Time) -> Miss? {
 
 pub fn Clue.allows(self, stone: Stone, time: Time) -> Bool { @miss(stone, time) is none }
 
-// The bird and the fish teach the game, so their verses name their stones.
-pub fn is_lesson(figure: Figure) -> Bool { figure is :bird | :fish }
-
 // The least that a figure's verse tells. The later figures give less away.
 pub fn least(figure: Figure, feast: Feast, minute: Minute) -> Clue {
   days: Days = match figure {

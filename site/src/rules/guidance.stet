@@ -4,7 +4,7 @@ import ./calendar { Day, Time, minutes_in_day }
 import ./chapel { Hit }
 import ./clues { Clue }
 import ./glass { Figure }
-import ./light
+import ./light { Fate }
 import ./polygon
 import ./space { Point, spot }
 import ./stones { Stone }
@@ -19,34 +19,43 @@ pub fn whereabouts(riddle: Riddle, given: Nudge?, time: Time, visitor: Visitor) 
     result == sighting(riddle.figure, riddle.clue, none, time)
   }
 
+  clue = riddle.binding_clue() else return whereabouts_in_lesson(riddle, time, visitor)
   if not riddle.is_answered_at(time) {
-    return sighting(riddle.figure, riddle.clue, stone_told(riddle, given), time)
+    return sighting(riddle.figure, clue, stone_told(riddle, given), time)
   }
 
-  (name, stone) = (riddle.figure.title, riddle.stone.title())
-  match (clues.is_lesson(riddle.figure), visitor.is_watching(riddle.stone)) {
-    (true, true) => "The {name} is on its mark. Keep watching…"
-    (true, false) => "The {name} is on its mark. Go and look at {stone}."
-    (false, true) => "The {name} is on {stone}. Keep watching…"
-    (false, false) => "The {name} is on {stone}. Go and look at it."
+  call = if visitor.is_watching(riddle.stone) { "Keep watching…" } else { "Go and look at it." }
+  "The {riddle.figure.title} is on {riddle.stone.title()}. {call}"
+}
+
+// She knows the stone and any moment will do, so all that's left to tell is how far off it is.
+fn whereabouts_in_lesson(riddle: Riddle, time: Time, visitor: Visitor) -> Text {
+  (figure, stone) = (riddle.figure, riddle.stone)
+  if not riddle.is_answered_at(time) { return fate_words(figure, light.fate(figure, time), stone) }
+  if visitor.is_watching(stone) { return "The {figure.title} is on its mark. Keep watching…" }
+  "The {figure.title} is on its mark. Go and look at {stone.title()}."
+}
+
+// Describes a moment that doesn't answer a later riddle. It's given only what she has been told, so
+// it can't give the stone away.
+fn sighting(figure: Figure, clue: Clue, told: Stone?, time: Time) -> Text {
+  fate = light.fate(figure, time)
+  if fate is :lands(hit) and stones.struck_by(hit) is some(stone) {
+    miss = clue.miss(stone, time) else panic("a verse has only one answer")
+    "The {figure.title} is on {stone.title()}{distance(hit, told)}, but the {miss.name} is wrong."
+  } else {
+    fate_words(figure, fate, told)
   }
 }
 
-// Describes a moment that doesn't answer the riddle. It's given only what she has been told, so it
-// can't give the stone away.
-fn sighting(figure: Figure, clue: Clue, told: Stone?, time: Time) -> Text {
+fn fate_words(figure: Figure, fate: Fate, told: Stone?) -> Text {
   name = figure.title
-  match light.fate(figure, time) {
+  match fate {
     :sun_is_down => "The sun is down, and the {name} sleeps."
     :window_in_shade => "The sun isn’t on the {name}’s window."
     :behind_ivy => "Ivy covers the {name}."
     :goes_out(hit) => "The {name} slips out through an opening in {stones.name_of(hit.part)}."
-    :lands(hit) => if not clues.is_lesson(figure) and stones.struck_by(hit) is some(stone) {
-      miss = clue.miss(stone, time) else panic("a verse has only one answer")
-      "The {name} is on {stone.title()}{distance(hit, told)}, but the {miss.name} is wrong."
-    } else {
-      "The {name} is on {stones.name_of(hit.part)}{distance(hit, told)}."
-    }
+    :lands(hit) => "The {name} is on {stones.name_of(hit.part)}{distance(hit, told)}."
   }
 }
 
@@ -63,27 +72,28 @@ pub table Nudge | request: Str {
   stone         | "Tell me the stone"
 }
 
-pub fn nudge_after(figure: Figure, given: Nudge?) -> Nudge? {
+pub fn nudge_after(riddle: Riddle, given: Nudge?) -> Nudge? {
   match given {
     none => :chalk
     some(:chalk) => :day
     some(:day) => :hour
-    some(:hour) if not clues.is_lesson(figure) => :stone
+    some(:hour) if riddle.stone_in_verse() is none => :stone
     else => none
   }
 }
 
 // The riddle's stone, if its verse or a nudge has named it.
 pub fn stone_told(riddle: Riddle, given: Nudge?) -> Stone? {
-  if clues.is_lesson(riddle.figure) or given == some(:stone) { riddle.stone } else { none }
+  if given == some(:stone) { riddle.stone } else { riddle.stone_in_verse() }
 }
 
 pub fn advice(riddle: Riddle, given: Nudge?) -> Text {
   (date, hour) = (calendar.date_text(riddle.time.day), calendar.clock_text(riddle.time.minute))
+  knows_stone = stone_told(riddle, given) is not none
   match given {
-    none if clues.is_lesson(riddle.figure) => "Click the stone, in the chapel or on the plan, to walk to it. Then turn the dials until the light does as the builder says."
+    none if knows_stone => "Click the stone, in the chapel or on the plan, to walk to it. Then turn the dials until the light does as the builder says."
     none => "Follow the light: turn the dials within their pink marks until the {riddle.figure.title} rests on a marked stone."
-    some(:chalk) if clues.is_lesson(riddle.figure) => "The dots are its path today. Turn the day until they cross the stone that’s circled in chalk, then the hour."
+    some(:chalk) if knows_stone => "The dots are its path today. Turn the day until they cross the stone that’s circled in chalk, then the hour."
     some(:chalk) => "The dots are its path today. On the verse’s days, see which marked stones they cross, and then try the hour."
     some(:day) => "The builder’s day is {date}."
     some(:hour) => "The builder’s day is {date}, at {hour}."

@@ -17,8 +17,8 @@ table journey(figure: Figure) -> (Str, Str) {
 
 pub fn verse(riddle: Riddle) -> List<Text> {
   (setting_out, arrival) = journey(riddle.figure)
-  place = if clues.is_lesson(riddle.figure) {
-    " {riddle.stone.title()}"
+  place = if riddle.stone_in_verse() is some(stone) {
+    " {stone.title()}"
   } else {
     setting_words(riddle.clue.setting)
   }
