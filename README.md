@@ -36,19 +36,19 @@ for the stone. `?` lists the keys.
 - **Stone and leaves block light.** The ivy is in leaf from May to October, and in high summer it
   hides the fish and the hare. Its bare stems cast no shadow. In the picture, stone also hides the
   light that's behind it. Light that reaches the door or another window goes out through it.
-- **Each riddle is built from an alignment that has been checked to be unobstructed.** The middle of
+- **Each riddle is built from an alignment that has been checked to be unobstructed.** The heart of
   the figure is on the stone, no leaf touches the figure, and no stonework catches any of it first.
   But it may drape over the steps that its stone is in, or spill past a pillar's sides.
 - **A riddle names one figure and opens exactly one stone.** The visitor's eyes have to be within
-  4.5 m of the stone's middle and looking within 35° of it, with nothing between, while the middle
+  4.5 m of the stone's middle and looking within 35° of it, with nothing between, while the heart
   of the figure rests on the stone for a second and a half. Riddles are answered in order.
-- **A figure's middle is enough.** A stone can open while leaves cover some of the rest, and ivy is
-  said to cover a figure once it has the middle, or over half of the corners of its outline.
+- **A figure's heart is enough.** That's the center of its circle. A stone can open while leaves cover some of the rest, and ivy is
+  said to cover a figure once it has the heart, or over half of the corners of its outline.
 - **The bird and the fish teach the game.** Their verses name their stones, the caption gives their
   distance, and the chalk circles their stones at once. Any day and hour that put them there will
   do, so the dials mark none, and there are only three nudges.
 - **From the hare on, a stone opens only at a moment that fits,** and any such moment will do. A
-  moment *fits* when the figure's middle rests on a marked stone, open or shut, and all that the
+  moment *fits* when the figure's heart rests on a marked stone, open or shut, and all that the
   verse says is true. Days, months, seasons and bell words mean what the dials show, so "about
   Terce" is 8:30 to 9:29. The sun is at its height from 11:30 to 12:30, climbs before and sinks
   after. The dials mark the days and hours that the verse allows.
@@ -69,7 +69,7 @@ for the stone. `?` lists the keys.
 - **One press or double click gives one nudge at most,** however long it's held. Once a nudge is
   given, another press within half a second gives none, whether by mouse, finger or key.
 - **The hours linger as the light comes home.** They pass at 25 minutes a second, and faster at
-  night. But they go at five while the middle of the figure that she's seeking lands within 1 m of
+  night. But they go at five while the heart of the figure that she's seeking lands within 1 m of
   the middle of its stone, on any day, wherever she stands or looks. No other figure counts, and
   they never linger once all seven stones are open.
 - **Lingering doesn't give a stone away.** From the hare on, the hours linger alike at every marked
@@ -121,8 +121,8 @@ are only tested:
 Given those, these are proved:
 
 - **Every riddle has passed the check for obstruction,** which runs whenever one is made. At the
-  builder's time, the figure's middle is on the stone and no leaf touches a circle round that
-  middle. That the circle holds the whole figure, and that the check finds any stonework in the way,
+  builder's time, the figure's heart is on the stone and no leaf touches a circle round that
+  heart. That the circle holds the whole figure, and that the check finds any stonework in the way,
   are only tested.
 - **A riddle's clue allows the builder's time, and from the hare on it fits no other stone** all
   year. That's checked whenever a riddle is made, at the minutes when the figure's ray is aimed at
@@ -137,7 +137,7 @@ Given those, these are proved:
   while the chapel is hidden, are only tested.
 - **She's watching a stone just when its middle is within 4.5 m, within 35° and in sight.** That
   every stone can be watched from somewhere is only tested.
-- **No stone opens while the sun is down, or while a leaf covers the figure's middle.**
+- **No stone opens while the sun is down, or while a leaf covers the figure's heart.**
 - **Only an open stone has something behind it:** its own riddle, and the one that comes next.
 - **From the hare on, the caption is worded without knowing the riddle's stone,** until the moment
   fits or a nudge has named the stone. That only the fourth nudge names it, and that the verse, the

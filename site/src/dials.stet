@@ -11,7 +11,7 @@ import ./rules/ivy
 import ./rules/space { Spot, heading }
 import ./rules/sun
 
-// `count` is the number of settings in one turn. `step` is a small move, and `leap` a large one.
+// `count` is the number of positions in one turn. `step` is a small move, and `leap` a large one.
 table Scale | label: Str | count: Int     | step: Int | leap: Int | back: Str             | onward: Str {
   day       | "Day"      | days_in_year   | 1         | 10        | "A day earlier"       | "A day later"
   hour      | "Hour"     | minutes_in_day | 2         | 30        | "Two minutes earlier" | "Two minutes later"
@@ -23,8 +23,8 @@ const letter_radius = 68.0
 // The dials mark the days and the hours that this allows.
 live clue = pilgrimage.chain.current()?.binding_clue()
 
-fn Scale.position(self, setting: Int, radius: F64, shift: F64 = 0.0) -> Spot {
-  heading(tau * ((F64(setting) + shift) / F64(@count) + 0.25)) * radius
+fn Scale.spot_at(self, position: Int, radius: F64, shift: F64 = 0.0) -> Spot {
+  heading(tau * ((F64(position) + shift) / F64(@count) + 0.25)) * radius
 }
 
 fn Scale.describe(self, allowed: Span) -> Text {
@@ -40,7 +40,7 @@ fn Scale.describe(self, allowed: Span) -> Text {
   }
 }
 
-fn Scale.setting_under(self, event: PointerEvent) -> Int {
+fn Scale.position_under(self, event: PointerEvent) -> Int {
   angle = (event.width / 2.0 - event.x).atan2(event.y - event.height / 2.0)
   (angle / tau * F64(@count)).round().to_int_clamped(-@count, @count)
 }
@@ -67,7 +67,7 @@ view DayDial() {
 
   <Dial
     scale={:day}
-    setting={@day}
+    position={@day}
     reading={calendar.date_text(@day)}
     note={calendar.feast_on(@day)?.title else calendar.season_of(@day).name}
     allowed={@allowed}
@@ -75,11 +75,11 @@ view DayDial() {
   >
     <Band class="ivy" scale={:day} from={ivy.first_bud} to={ivy.last_leaf}/>
     for month in Month.all {
-      at = Scale.day.position(month.first_day + 15, letter_radius)
+      at = Scale.day.spot_at(month.first_day + 15, letter_radius)
       <text class="letter" x={at.x} y={at.y}>{month.title.first_bytes(1)}</text>
     }
     for feast in Feast.all {
-      at = Scale.day.position(feast.day, track_radius)
+      at = Scale.day.spot_at(feast.day, track_radius)
       <circle class="stud" cx={at.x} cy={at.y} r="2.2"/>
     }
   </Dial>
@@ -92,7 +92,7 @@ view HourDial() {
 
   <Dial
     scale={:hour}
-    setting={@minute}
+    position={@minute}
     reading={calendar.clock_text(@minute)}
     note={inscriptions.bell_words(@minute)}
     allowed={@allowed}
@@ -100,8 +100,8 @@ view HourDial() {
   >
     <Band class="daylight" scale={:hour} from={@daylight.0} to={@daylight.1}/>
     for bell in Bell.all {
-      letter = Scale.hour.position(bell.hour * 60, letter_radius)
-      stud = Scale.hour.position(bell.hour * 60, track_radius)
+      letter = Scale.hour.spot_at(bell.hour * 60, letter_radius)
+      stud = Scale.hour.spot_at(bell.hour * 60, track_radius)
       <text class="letter" x={letter.x} y={letter.y}>"{bell.hour}"</text>
       <circle class="stud" cx={stud.x} cy={stud.y} r="2.2"/>
     }
@@ -109,7 +109,7 @@ view HourDial() {
 }
 
 view Band(scale: Scale, from: Int, to: Int, ...path) {
-  (start, end) = (scale.position(from, track_radius), scale.position(to, track_radius))
+  (start, end) = (scale.spot_at(from, track_radius), scale.spot_at(to, track_radius))
   large_arc = if 2 * (to - from) > scale.count { 1 } else { 0 }
   <path
     d="M {start.x} {start.y} A {track_radius} {track_radius} 0 {large_arc} 1 {end.x} {end.y}"
@@ -122,7 +122,7 @@ view Band(scale: Scale, from: Int, to: Int, ...path) {
 view Allowed(scale: Scale, span: Span) {
   (inner, outer) = (58.0, 78.0)
   (a, b) =
-    (scale.position(span.first, outer, shift: -0.5), scale.position(span.last, outer, shift: 0.5))
+    (scale.spot_at(span.first, outer, shift: -0.5), scale.spot_at(span.last, outer, shift: 0.5))
   (c, d) = (b * inner / outer, a * inner / outer)
   large_arc = if 2 * (span.last - span.first).floor_mod(scale.count) >= scale.count { 1 } else { 0 }
 
@@ -134,7 +134,7 @@ view Allowed(scale: Scale, span: Span) {
 
 view Dial(
   scale: Scale,
-  setting: Int,
+  position: Int,
   reading: Str,
   note: Str,
   allowed: Span?,
@@ -147,17 +147,17 @@ view Dial(
     // The middle has no direction to speak of, so a press there would throw the dial anywhere.
     from_middle = (event.x - event.width / 2.0).hypot(event.y - event.height / 2.0)
     @is_held = event.button == 0 and from_middle > event.width / 4.0
-    if @is_held { on.turn(scale.setting_under(event)) }
+    if @is_held { on.turn(scale.position_under(event)) }
   }
 
   fn turn_by_key(event: KeyEvent) {
     if event.ctrl or event.alt or event.meta { return }
     step = if event.shift { scale.leap } else { scale.step }
     match event.key {
-      "ArrowRight" | "ArrowUp" => on.turn(setting + step)
-      "ArrowLeft" | "ArrowDown" => on.turn(setting - step)
-      "PageUp" => on.turn(setting + scale.leap)
-      "PageDown" => on.turn(setting - scale.leap)
+      "ArrowRight" | "ArrowUp" => on.turn(position + step)
+      "ArrowLeft" | "ArrowDown" => on.turn(position - step)
+      "PageUp" => on.turn(position + scale.leap)
+      "PageDown" => on.turn(position - scale.leap)
       "Home" => on.turn(0)
       "End" => on.turn(scale.count - 1)
       else => return
@@ -167,7 +167,7 @@ view Dial(
     event.stop_propagation()
   }
 
-  knob = scale.position(setting, track_radius)
+  knob = scale.spot_at(position, track_radius)
 
   <div class="dial">
     <svg
@@ -177,11 +177,11 @@ view Dial(
       aria-label={scale.label}
       aria-valuemin="0"
       aria-valuemax={scale.count - 1}
-      aria-valuenow={setting}
+      aria-valuenow={position}
       aria-valuetext="{reading}, {note}"
       aria-description={allowed.map(span => scale.describe(span))}
       on.pointerdown={grab(event)}
-      on.pointermove={if @is_held { on.turn(scale.setting_under(event)) }}
+      on.pointermove={if @is_held { on.turn(scale.position_under(event)) }}
       on.pointerup={@is_held = false}
       on.pointercancel={@is_held = false}
       on.keydown={turn_by_key(event)}
@@ -199,7 +199,7 @@ view Dial(
       class="icon ghost small"
       aria-label={scale.back}
       data-tip={scale.back}
-      on.click={on.turn(setting - scale.step)}
+      on.click={on.turn(position - scale.step)}
     >
       <Icon name={icons.minus}/>
     </button>
@@ -208,7 +208,7 @@ view Dial(
       class="icon ghost small"
       aria-label={scale.onward}
       data-tip={scale.onward}
-      on.click={on.turn(setting + scale.step)}
+      on.click={on.turn(position + scale.step)}
     >
       <Icon name={icons.plus}/>
     </button>

@@ -60,8 +60,8 @@ test "half an hour later the bird has moved east, and at midnight it's gone" {
   expect is_shade(color_seen(tab, on_arrival, later))
 }
 
-// The first and the last setting inside a dial's mark, read from the ends of its outer arc.
-fn marked(tab: BrowserTab, dial: Str, count: Int) -> (F64, F64) {
+// The first and the last position inside a dial's pink mark, read from the ends of its outer arc.
+fn allowed_on(tab: BrowserTab, dial: Str, count: Int) -> (F64, F64) {
   path = tab.attribute(css("[aria-label={dial}] .allowed"), "d") else panic("it has no mark")
   [x1, y1, _, _, _, large_arc, _, x2, y2, ..] =
     path.words().list().filter_map(word => word.to_float()) else panic("that isn't an arc")
@@ -83,8 +83,8 @@ test "from the hare on, the dials mark the days and the hours that the verse all
   ]
   for (solved, first_day, last_day, from, until) in cases {
     store_save(tab, solved)
-    expect marked(tab, "Day", 365) == (F64(day_of(first_day)), F64(day_of(last_day)))
-    expect marked(tab, "Hour", 1440) == (F64(minute_of(from)), F64(minute_of(until)))
+    expect allowed_on(tab, "Day", 365) == (F64(day_of(first_day)), F64(day_of(last_day)))
+    expect allowed_on(tab, "Hour", 1440) == (F64(minute_of(from)), F64(minute_of(until)))
     days = if solved == 2 { "only 25 March" } else { "{first_day} to {last_day}" }
     expect tab.attribute("Day", "aria-description") == "The verse allows {days}."
     expect tab.attribute("Hour", "aria-description") == "The verse allows {from} to {until}."

@@ -6,7 +6,7 @@ import ./rules/calendar { Time, wrap_day, wrap_minute }
 import ./rules/pace
 import ./walking
 
-pub var time = Time { day: 96, minute: 12 * 60 + 20 }
+pub var time = Time { day: 96, minute: 12 * 60 + 20 }  // She arrives on 7 April.
 pub var is_passing = false
 
 // From when she begins to watch a stone until she has read its discovery, the hours can't pass.

@@ -1,4 +1,4 @@
-// Draws the chalk marks that a nudge leaves: a dotted path, and maybe a ring round the stone.
+// Draws the chalk that a nudge leaves: a dotted path, and maybe a ring round the stone.
 import browser
 import math { tau }
 import ../rules/chapel

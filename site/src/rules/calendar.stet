@@ -9,7 +9,7 @@ pub type Day = Int where 0 <= it < days_in_year
 pub type Minute = Int where 0 <= it < minutes_in_day
 pub type Hour = Int where 0 <= it < 24
 
-// A setting of the two dials.
+// Where the two dials stand.
 pub data Time { day: Day, minute: Minute }
 
 pub table Month | title: Str  | first_day: Day {

@@ -7,6 +7,7 @@ import ./stones { Stone }
 pub type Days = feast(Feast) | month(Month) | season(Season)
 pub type Hours = bell(Hour) | climbing | height | sinking
 
+// What a verse can say that its stone is set in.
 pub table Setting | title: Str {
   floor           | "the floor"
   steps           | "the steps"
@@ -37,7 +38,7 @@ pub fn Hours.has(self, minute: Minute) -> Bool {
   self == by_bell(minute) or self == by_sun(minute)
 }
 
-// A run of a dial's settings. If it goes round past the dial's end, `last` is less than `first`.
+// A run of a dial's positions. If it goes round past the dial's end, `last` is less than `first`.
 pub data Span { first: Int, last: Int }
 
 pub fn Days.span(self) -> Span { span_in(List.filled_by(days_in_year, day => @has(day))) }

@@ -51,8 +51,12 @@ test "a season gives way to the month before the feast, and a feast never gives 
     .all(clue => clue.days == :feast(feast))
 }
 
-fn Span.has(self, setting: Int) -> Bool {
-  if @first <= @last { @first <= setting <= @last } else { setting >= @first or setting <= @last }
+fn Span.has(self, position: Int) -> Bool {
+  if @first <= @last {
+    @first <= position <= @last
+  } else {
+    position >= @first or position <= @last
+  }
 }
 
 test "a span holds just what its clue allows, even round the end of a dial" (

@@ -60,9 +60,9 @@ fn fate_words(figure: Figure, fate: Fate, told: Stone?) -> Text {
 }
 
 fn distance(hit: Hit, told: Stone?) -> Text {
-  mark = told else return ""
-  if stones.struck_by(hit) == mark { return "" }
-  ", {(hit.at - mark.center).length().to_fixed(1)} m from its mark"
+  stone = told else return ""
+  if stones.struck_by(hit) == stone { return "" }
+  ", {(hit.at - stone.center).length().to_fixed(1)} m from its mark"
 }
 
 pub table Nudge | request: Str {

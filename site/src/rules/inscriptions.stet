@@ -1,5 +1,5 @@
-// The builder's words. A riddle's verse is put together from its alignment, so the two can't drift
-// apart, and the later verses give less away.
+// The builder's words. A riddle's verse is put together from its clue, so the words say just what
+// the rules go by.
 import ./alignment { Riddle }
 import ./calendar { Bell, Hour, Minute }
 import ./clues { Days, Hours, Setting }
@@ -16,7 +16,7 @@ table journey(figure: Figure) -> (Str, Str) {
 }
 
 pub fn verse(riddle: Riddle) -> List<Text> {
-  (setting_out, arrival) = journey(riddle.figure)
+  (departure, arrival) = journey(riddle.figure)
   place = if riddle.stone_in_verse() is some(stone) {
     " {stone.title()}"
   } else {
@@ -25,7 +25,7 @@ pub fn verse(riddle: Riddle) -> List<Text> {
 
   [
     "{day_words(riddle.clue.days)}, {hour_words(riddle.clue.hours)},",
-    "the {riddle.figure.title} {setting_out}",
+    "the {riddle.figure.title} {departure}",
     "and {arrival}{place}.",
   ]
 }

@@ -3,6 +3,7 @@ import ./chapel { Hit, Part, half_width, pillar_radius }
 import ./polygon { Polygon }
 import ./space { Plane, Point, Spot, east, north, point, spot, zenith }
 
+// The brass sign that's inlaid in a stone.
 pub type Mark = spiral | ring | cross | wave | knot | arrow | hourglass
 
 pub table Stone   | mark: Mark | part: Part    | center: Point                          | facing: Point {
