@@ -43,7 +43,7 @@ for the stone. `?` lists the keys.
   4.5 m of the stone's middle and looking within 35° of it, with nothing between, while the heart
   of the figure rests on the stone for a second and a half. Riddles are answered in order.
 - **A figure's heart is enough.** That's the center of its circle. A stone can open while leaves cover some of the rest, and ivy is
-  said to cover a figure once it has the heart, or over half of the corners of its outline.
+  said to cover a figure once it has the heart.
 - **The bird and the fish teach the game.** Their verses name their stones, the caption gives their
   distance, and the chalk circles their stones at once. Any day and hour that put them there will
   do, so the dials mark none, and there are only three nudges.

@@ -85,12 +85,9 @@ pub fn is_clear_of(figure: Figure, day: Day) -> Bool {
   vine_on(figure).leaves_on(day).all(leaf => polygon.overlap(leaf, glass.figure_bounds) is none)
 }
 
-// Whether leaves cover the figure's heart, or too much of its outline for it to be recognized.
+// Whether a leaf covers the figure's heart.
 pub fn hides(figure: Figure, day: Day) -> Bool {
-  leaves = vine_on(figure).leaves_on(day)
-  outline = figure.outline()
-  covered = outline.count(corner => is_under(leaves, corner))
-  is_under(leaves, spot(0.0, 0.0)) or covered * 2 > outline.size
+  is_under(vine_on(figure).leaves_on(day), spot(0.0, 0.0))
 }
 
 pub fn is_under(leaves: [Polygon], at: Spot) -> Bool {
