@@ -8,7 +8,7 @@ import ./colors { Sky, css }
 import ./outdoors
 
 pub fn draw(brush: Brush, opening: Opening, time: Time, sky: Sky) {
-  if not brush.trace_one(opening.plane.place(opening.panes[0].shape)) { return }
+  if not brush.trace_one(opening.plane.place(opening.hole())) { return }
   if opening.figure is none {
     brush.pen.save()
     brush.pen.clip()

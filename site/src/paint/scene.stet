@@ -74,7 +74,7 @@ fn Painter.paint_pools(self, brush: Brush) {
 
   // Light that reaches another opening goes out through it.
   for opening in windows.openings {
-    if brush.trace_one(opening.plane.place(opening.panes[0].shape)) { brush.erase() }
+    if brush.trace_one(opening.plane.place(opening.hole())) { brush.erase() }
   }
 
   for block in back_to_front(brush.camera.eye) {

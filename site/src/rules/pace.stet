@@ -62,6 +62,7 @@ spec fn lands_near(figure: Figure, stone: Stone, time: Time) -> Bool {
   light.fate(figure, time) is :lands(hit) and is_within_a_meter(hit, stone)
 }
 
+// The proofs only need `is_near` to agree with this, so `opaque` keeps them out of the arithmetic.
 spec fn is_within_a_meter(hit: Hit, stone: Stone) -> Bool {
   opaque
   (hit.at - stone.center).length() <= 1.0

@@ -32,6 +32,7 @@ pub fn Stone.plane(self) -> Plane { Plane(@center, @facing) }
 pub fn Stone.extent(self) -> Spot {
   match @part {
     :floor => spot(0.48, 0.48)
+    // The lower steps are only 0.8 m deep, but the third runs on to the east wall.
     :steps if self == :third_step => spot(0.52, 0.5)
     :steps => spot(0.37, 0.5)
     :pillar(_) => spot(0.29, 0.36)

@@ -10,6 +10,9 @@ import ./space { Plane, Point, Spot, east, heading, north, point, spot }
 // later one lies over those before it.
 pub data Opening { plane: Plane, outline: Polygon, panes: List<Pane>, figure: Figure? = none }
 
+// The shape that's cut out of the stone. In the roof, it's more ragged than `outline`.
+pub fn Opening.hole(self) -> read Polygon { @panes[0].shape }
+
 // The plane of a figure's window. Its origin is the figure's heart.
 pub table plane_of(figure: Figure) -> Plane {
   :hare  => Plane(point(2.0, -half_width, 4.0), north)
@@ -32,7 +35,7 @@ pub const openings: List<Opening> = Figure.all.map(window) + [
 pub fn is_in_an_opening(at: Point) -> Bool {
   openings.any(opening => {
     opening.plane.height_of(at).abs() < 1e-6
-      and polygon.contains(opening.panes[0].shape, opening.plane.spot_of(at))
+      and polygon.contains(opening.hole(), opening.plane.spot_of(at))
   })
 }
 
