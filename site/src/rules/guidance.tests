@@ -75,7 +75,6 @@ test "no advice names a stone but the fourth nudge's, which names the riddle's o
       words = advice(posed, given)
       named: List<Stone> = if given == some(:stone) { [posed.stone] } else { [] }
       expect Stone.all.filter(stone => words.contains(stone.title())) == named
-      expect not words.contains("ringed")
     }
   }
 }

@@ -2,7 +2,6 @@
 import random { Rng }
 import ./alignment { Alignment, Riddle, stone_under }
 import ./calendar { Time }
-import ./glass { Figure }
 import ./ivy
 import ./polygon
 import ./space { spot }

@@ -1,4 +1,5 @@
 import ./dates { date_of, time_of }
+import ./glass { Figure }
 import ./visitor { on_arrival }
 
 fn watching(stone: Stone) -> Visitor { visitor.facing(stone, (stone.center + stone.facing).xy()) }

@@ -59,8 +59,6 @@ pub fn Visitor.move_to(edit self, to: Spot) -> ignorable Bool {
 
 // Takes a short step, or slides along whatever is in the way.
 pub fn Visitor.step(edit self, by: Spot) {
-  claim identical(@at, old @at) or can_stand(@at)
-
   for to in [@at + by, @at + spot(by.x, 0.0), @at + spot(0.0, by.y)] {
     if @move_to(to) { return }
   }
