@@ -1,7 +1,31 @@
 import test_tabs { BrowserTab, css, wait }
-import ./helpers { enter, her_pose, open_stones, set_dials, store_save }
+import ./helpers {
+  caption, enter, her_pose, is_stopped_at, open_stones, reading, set_dials, store_save, verse,
+  walk_to,
+}
 
 with test_tabs
+
+test "README.md's example opens the first stone" {
+  set_time_limit(5m)
+  tab = enter()
+  expect reading(tab, "Day") == "7 April, spring" and is_stopped_at(tab, "12:20")
+  expect caption(tab) == "The red bird is on the floor, 4.7 m from its mark."
+  expect verse(tab)
+    == "On Lady Day, about Nones, the red bird leaves her window and alights on the spiral on the second step."
+  expect tab.has_text(css(".gloss"), "Lady Day is 25 March.")
+  walk_to(tab, "the spiral on the second step")
+  for _ in 0..13 { tab.press("k") }
+  expect reading(tab, "Day") == "25 March, Lady Day"
+  tab.press("p")
+  wait(8900ms)
+  expect is_stopped_at(tab, "14:44")
+    and caption(tab) == "The red bird is on its mark. Keep watching…"
+  wait(3s)
+  expect tab.has_text(css(".message"), "Alys, you were six")
+  tab.click("Walk on")
+  expect verse(tab).contains("blue fish")
+}
 
 test "a whole visit ends with the whole letter" {
   set_time_limit(5m)
